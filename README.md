@@ -1,0 +1,3 @@
+# drape
+
+A Stet package that lays flat paths and polygons onto a triangulated height surface. SPEC.md describes it.
