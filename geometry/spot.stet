@@ -1,0 +1,119 @@
+// Exact positions. Where two lines cross is seldom a pair of floats, so a Spot remembers the lines,
+// and a question that its rounded position can't settle is answered from them.
+
+import ./exact { Exact }
+import ./plan { Point, Segment, change, compare, cross }
+
+// `at` has the nearest floats to the true position, which it equals if there are no `lines`.
+pub type Spot { pub readonly at: Point, lines: (Segment, Segment)? }
+
+// The position (x / weight, y / weight).
+pub data Fraction { x: Exact, y: Exact, weight: Exact }
+
+pub fn Spot.of(point: Point) -> Spot { Spot { at: point, lines: none } }
+
+// Returns where two segments' lines cross. They mustn't be parallel.
+pub fn Spot.crossing(a: Segment, b: Segment) -> Spot {
+  for end in [a.start, a.end] {
+    if b.side_of(end) == 0 { return Spot.of(end) }
+  }
+
+  for end in [b.start, b.end] {
+    if a.side_of(end) == 0 { return Spot.of(end) }
+  }
+
+  fraction = crossing_fraction(a, b)
+  at = Point { x: fraction.x.over(fraction.weight), y: fraction.y.over(fraction.weight) }
+  Spot { at, lines: (a, b) }
+}
+
+pub fn Spot.fraction(self) -> Fraction {
+  if @lines is some((a, b)) { return crossing_fraction(a, b) }
+  Fraction { x: Exact.of(@at.x), y: Exact.of(@at.y), weight: Exact.of(1.0) }
+}
+
+fn crossing_fraction(a: Segment, b: Segment) -> Fraction {
+  // The crossing is share / weight of the way along a.
+  weight = cross(a, b)
+  share = cross(Segment { start: a.start, end: b.start }, b)
+  x = Exact.of(a.start.x).times(weight).plus(share.times(change(a.start.x, a.end.x)))
+  y = Exact.of(a.start.y).times(weight).plus(share.times(change(a.start.y, a.end.y)))
+  Fraction { x, y, weight }
+}
+
+// Returns 1 if this is left of the line, -1 if it's right of it, and 0 if it's on it.
+pub fn Spot.side_of(self, line: Segment) -> Int {
+  if @lines is none { return line.side_of(@at) }
+  fraction = @fraction()
+  (east, north) = fraction.offset_from(line.start)
+  left = change(line.start.x, line.end.x).times(north)
+  right = change(line.start.y, line.end.y).times(east)
+  left.minus(right).sign() * fraction.weight.sign()
+}
+
+// Returns how far east and north of the origin this is, each multiplied by the weight.
+pub fn Fraction.offset_from(self, origin: Point) -> (Exact, Exact) {
+  (@x.minus(Exact.of(origin.x).times(@weight)), @y.minus(Exact.of(origin.y).times(@weight)))
+}
+
+// Orders two spots on a segment's line: -1 if this one is reached first, and 0 if they're the same.
+pub fn Spot.order_along(self, other: Spot, line: Segment) -> Int {
+  (by_x, by_y) = @difference(other)
+  if by_x != 0 { return by_x * compare(line.end.x, line.start.x) }
+  by_y * compare(line.end.y, line.start.y)
+}
+
+// Orders any two spots, for sorting and searching. It returns 0 only if they're the same.
+pub fn Spot.order(self, other: Spot) -> Int {
+  (by_x, by_y) = @difference(other)
+  if by_x != 0 { by_x } else { by_y }
+}
+
+// Compares the x and the y of two spots. Rounding to nearest never swaps two numbers, so any
+// difference between the rounded positions is a true one, and saves the exact work.
+fn Spot.difference(self, other: Spot) -> (Int, Int) {
+  if @at != other.at or @has_lines_of(other) {
+    return (compare(@at.x, other.at.x), compare(@at.y, other.at.y))
+  }
+
+  a = @fraction()
+  b = other.fraction()
+  sign = a.weight.sign() * b.weight.sign()
+  by_x = a.x.times(b.weight).minus(b.x.times(a.weight)).sign()
+  by_y = a.y.times(b.weight).minus(b.y.times(a.weight)).sign()
+  (by_x * sign, by_y * sign)
+}
+
+fn Spot.has_lines_of(self, other: Spot) -> Bool {
+  (a, b) = @lines else return other.lines is none
+  (c, d) = other.lines else return false
+  (has_same_ends(a, c) and has_same_ends(b, d)) or (has_same_ends(a, d) and has_same_ends(b, c))
+}
+
+fn has_same_ends(a: Segment, b: Segment) -> Bool { a == b or a == b.reversed() }
+
+// The distinct spots at which something happens along a segment, in order from its start to its
+// end. Numbering them lets the rest of the work be done on whole numbers.
+pub type Stations { line: Segment, pub readonly spots: List<Spot> }
+
+// The spots have to lie on the segment.
+pub fn Stations.new(line: Segment, take spots: List<Spot>) -> Stations {
+  var all = take spots
+  all.push(Spot.of(line.start))
+  all.push(Spot.of(line.end))
+  all.sort_with((a, b) => a.order_along(b, line) < 0)
+
+  var distinct = List<Spot>()
+  for spot in all {
+    if distinct.last() is some(last) and last.order(spot) == 0 { continue }
+    distinct.push(spot)
+  }
+
+  Stations { line, spots: distinct }
+}
+
+pub fn Stations.last(self) -> Int { @spots.size - 1 }
+
+pub fn Stations.number_of(self, spot: Spot) -> Int {
+  @spots.partition_point(station => station.order_along(spot, @line) < 0)
+}
