@@ -1,0 +1,68 @@
+// Finds shapes by their bounds, without looking at all of them.
+
+import ./bounds { Bounds }
+
+const leaf_size = 6
+const fan_out = 4
+
+// The nodes are in depth-first order, and each one's entries are next to each other.
+pub type Tree { nodes: List<Node>, entries: List<Entry> }
+
+data Entry { bounds: Bounds, shape: Int }
+
+// A node has the entries first..end. Its descendants follow it, up to the node numbered `next`.
+data Node { bounds: Bounds, first: Int, end: Int, next: Int }
+
+// A shape is known by its position in the list.
+pub fn Tree.new(shapes: [Bounds]) -> Tree {
+  entries = List.filled_by(shapes.size, shape => Entry { bounds: shapes[shape], shape })
+  var tree = Tree { nodes: [], entries }
+  if not shapes.is_empty() { tree.add_node(0, shapes.size) }
+  tree
+}
+
+fn Tree.add_node(edit self, first: Int, end: Int) {
+  var bounds = @entries[first].bounds
+  for entry in @entries[first..end] { bounds = bounds.union(entry.bounds) }
+  number = @nodes.size
+  @nodes.push(Node { bounds, first, end, next: 0 })
+
+  size = end - first
+  if size > leaf_size {
+    is_wide = bounds.east - bounds.west > bounds.north - bounds.south
+    @entries[first..end].sort_by_int(entry => middle_key(entry.bounds, is_wide))
+    for child in 0..fan_out {
+      @add_node(first + size * child / fan_out, first + size * (child + 1) / fan_out)
+    }
+  }
+
+  @nodes[number].next = @nodes.size
+}
+
+// A whole number that grows with the x, or else the y, of a rectangle's middle.
+fn middle_key(bounds: Bounds, by_x: Bool) -> Int {
+  doubled = if by_x { bounds.west + bounds.east } else { bounds.south + bounds.north }
+  Int(doubled.ordered_bits() >> 1)
+}
+
+// Returns the shapes whose bounds pass a test, in no particular order. If the test passes a
+// rectangle, it has to pass any that contains it.
+pub fn Tree.search(self, is_near: fn(Bounds) -> Bool) -> List<Int> {
+  var found = List<Int>(), number = 0
+  while number < @nodes.size {
+    node = @nodes[number]
+    if not is_near(node.bounds) {
+      number = node.next
+      continue
+    }
+
+    number += 1
+    if node.next == number {
+      for entry in @entries[node.first..node.end] {
+        if is_near(entry.bounds) { found.push(entry.shape) }
+      }
+    }
+  }
+
+  found
+}

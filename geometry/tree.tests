@@ -1,0 +1,31 @@
+import random
+import ./plan { Point, Segment }
+
+fn any_segment(edit rng: random.Rng) -> Segment {
+  start = Point { x: F64(rng.between(-9, 9)), y: F64(rng.between(-9, 9)) }
+  end = Point { x: start.x + F64(rng.between(-4, 4)), y: start.y + F64(rng.between(-4, 4)) }
+  Segment { start, end }
+}
+
+// With whole-number ends at most 4 apart, a segment can only reach a side at a twelfth of its
+// length.
+fn is_met(bounds: Bounds, line: Segment) -> Bool {
+  for step in 0..=12 {
+    x = (line.start.x * F64(12 - step) + line.end.x * F64(step)) / 12.0
+    y = (line.start.y * F64(12 - step) + line.end.y * F64(step)) / 12.0
+    if bounds.west <= x <= bounds.east and bounds.south <= y <= bounds.north { return true }
+  }
+
+  false
+}
+
+test "a search finds just the rectangles that a segment meets" (seed: Int, count: u8) {
+  var rng = random.new(seed), shapes = List<Bounds>(), expected = List<Int>()
+  line = any_segment(edit rng)
+  for shape in 0..Int(count) {
+    shapes.push(Bounds.around(any_segment(edit rng)))
+    if is_met(shapes[shape], line) { expected.push(shape) }
+  }
+
+  expect Tree(shapes).search(bounds => bounds.meets(line)).sorted() == expected
+}
