@@ -1,5 +1,6 @@
 // One triangle of ground: its heights, its slopes and the part of a segment that lies on it.
 
+import ./bounds { Bounds }
 import ./exact { Exact }
 import ./plan { Point, Point3, Segment, change, cross }
 import ./spot { Spot }
@@ -24,6 +25,8 @@ pub fn Face.of(a: Point3, b: Point3, c: Point3) -> Face? {
 pub fn Face.edge(self, number: Int) -> Segment {
   Segment { start: @corners[number].plan(), end: @corners[(number + 1) % 3].plan() }
 }
+
+pub fn Face.bounds(self) -> Bounds { Bounds.around(@edge(0)).union(Bounds.at(@corners[2].plan())) }
 
 pub fn Face.covers(self, point: Point) -> Bool {
   [0, 1, 2].all(number => @edge(number).side_of(point) >= 0)

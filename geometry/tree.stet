@@ -22,6 +22,9 @@ pub fn Tree.new(shapes: [Bounds]) -> Tree {
 }
 
 fn Tree.add_node(edit self, first: Int, end: Int) {
+  claim terminates
+  decreases end - first
+
   var bounds = @entries[first].bounds
   for entry in @entries[first..end] { bounds = bounds.union(entry.bounds) }
   number = @nodes.size
@@ -32,6 +35,7 @@ fn Tree.add_node(edit self, first: Int, end: Int) {
     is_wide = bounds.east - bounds.west > bounds.north - bounds.south
     @entries[first..end].sort_by_int(entry => middle_key(entry.bounds, is_wide))
     for child in 0..fan_out {
+      // allow(deep-input): each level has a quarter of the entries of the one above it.
       @add_node(first + size * child / fan_out, first + size * (child + 1) / fan_out)
     }
   }

@@ -1,0 +1,28 @@
+// Small surfaces that several tests use.
+
+import drape { Point, Point3, Surface, point, point3 }
+
+// Reads "0,0 4,0 4,4" as three points.
+pub fn points(text: Str) -> List<Point> { numbers(text).map(n => point(n[0], n[1])) }
+
+pub fn points3(text: Str) -> List<Point3> { numbers(text).map(n => point3(n[0], n[1], n[2])) }
+
+fn numbers(text: Str) -> List<List<F64>> {
+  text.words().map(word => word.split(',').map(n => n.to_float() else panic("not a number")))
+}
+
+// Each text has the three corners of one triangle.
+pub fn surface_of(triangles: [Str]) -> Surface {
+  corners = List.filled_by(triangles.size, n => [3 * n, 3 * n + 1, 3 * n + 2])
+  Surface(triangles.flat_map(text => points3(text)), corners)
+}
+
+// An 8 by 8 square that rises to 3 in the middle. Its faces are south, east, north and west.
+pub fn pyramid() -> Surface {
+  Surface(points3("0,0,0 8,0,0 8,8,0 0,8,0 4,4,3"), [[0, 1, 4], [1, 2, 4], [2, 3, 4], [3, 0, 4]])
+}
+
+// The same, without its east face.
+pub fn broken_pyramid() -> Surface {
+  Surface(points3("0,0,0 8,0,0 8,8,0 0,8,0 4,4,3"), [[0, 1, 4], [2, 3, 4], [3, 0, 4]])
+}
