@@ -9,8 +9,8 @@ pub module
 part surface
 
 import ./geometry/bounds { Bounds }
-import ./geometry/face { Face }
-import ./geometry/plan
+import ./geometry/face { Contact, Face }
+import ./geometry/plan { Segment }
 import ./geometry/spot { Spot }
 import ./geometry/tree { Tree }
 

@@ -10,6 +10,8 @@ pub type SurfaceProblem =
   | no_such_vertex(triangle: Int, vertex: Int)
   | out_of_range(vertex: Int)
   | no_area(triangle: Int)
+  | overlap(triangle: Int, other: Int)
+  | two_heights(triangle: Int, other: Int, at: Point)
 
 SurfaceProblem is Shown {
   fn text(self) -> Text {
@@ -17,12 +19,17 @@ SurfaceProblem is Shown {
       :no_such_vertex(triangle, vertex) => "triangle {triangle} names a missing vertex, {vertex}"
       :out_of_range(vertex) => "a coordinate of vertex {vertex} {out_of_range}"
       :no_area(triangle) => "triangle {triangle} has no area, seen from above"
+      :overlap(triangle, other) => "triangles {triangle} and {other} overlap, seen from above"
+      :two_heights(triangle, other, at) => {
+        "triangles {triangle} and {other} have different heights at ({at.x}, {at.y})"
+      }
     }
   }
 }
 
 // Each triangle is three positions in `vertices`, in either order of turning. A vertex that no
-// triangle uses is ignored, so it may hold a NaN or another mark for missing data.
+// triangle uses is ignored, so it may hold a NaN or another mark for missing data. Triangles that
+// touch needn't share their vertices, but have to agree on the height there.
 pub fn Surface.new(vertices: [Point3], triangles: [[Int; 3]]) -> Surface fails SurfaceProblem {
   var faces = List<Face>()
   for triangle, corners in triangles {
@@ -37,7 +44,9 @@ pub fn Surface.new(vertices: [Point3], triangles: [[Int; 3]]) -> Surface fails S
   }
 
   tree = Tree(faces.map(face => face.bounds()))
-  Surface { faces, tree }
+  surface = Surface { faces, tree }
+  for edge in open_edges(surface.faces) { surface.check_open_edge(edge) }
+  surface
 }
 
 // Returns none where there's no ground. A triangle's edges and corners count as ground.
@@ -46,4 +55,82 @@ pub fn Surface.height_at(self, position: Point) -> F64? {
   nearby = @tree.search(bounds => bounds.overlaps(Bounds.at(position)))
   triangle = try nearby.filter(triangle => @faces[triangle].covers(position)).min()
   @faces[triangle].height_at(Spot.of(position))
+}
+
+// The part of a segment that's on one triangle.
+data Footing { triangle: Int, contact: Contact }
+
+// Returns every triangle that a segment touches, in the order that they were given.
+fn Surface.footings(self, line: Segment) -> List<Footing> {
+  nearby = @tree.search(bounds => bounds.meets(line)).sorted()
+  nearby.filter_map(triangle => Footing { triangle, contact: try @faces[triangle].contact(line) })
+}
+
+// An edge that no other triangle has in reverse. Its own triangle is on its left.
+data OpenEdge { triangle: Int, line: Segment }
+
+// A position that's a corner of some face, and the first triangle that had it.
+data Corner { number: Int, triangle: Int, z: F64 }
+
+// One triangle's use of an edge. Every use of that edge has the same key.
+data EdgeUse { key: Int, triangle: Int, number: u8, is_rising: Bool }
+
+fn open_edges(faces: [Face]) -> List<OpenEdge> fails SurfaceProblem {
+  var edge_uses = list_edge_uses(faces), open = List<OpenEdge>()
+  edge_uses.sort_by_int(use => use.key)
+  for group in edge_uses.chunks_by(use => use.key) {
+    if group is [one, other] and one.is_rising != other.is_rising { continue }
+    for use in group {
+      open.push(OpenEdge { triangle: use.triangle, line: faces[use.triangle].edge(use.number) })
+    }
+  }
+
+  open
+}
+
+// Matches corners by their positions, and fails if two at one position have different heights.
+fn list_edge_uses(faces: [Face]) -> List<EdgeUse> fails SurfaceProblem {
+  var corners = Map<(u64, u64), Corner>(), edge_uses = List<EdgeUse>()
+  for triangle, face in faces {
+    var numbers = [0, 0, 0]
+    for i, vertex in face.corners {
+      // Adding zero turns -0 into 0, so that they have the same bits.
+      position = ((vertex.x + 0.0).bits(), (vertex.y + 0.0).bits())
+      if_new = Corner { number: corners.size, triangle, z: vertex.z }
+      corner = corners.get_or_insert(position, if_new)
+      if corner.z != vertex.z {
+        fail SurfaceProblem.two_heights(corner.triangle, triangle, vertex.plan())
+      }
+
+      numbers[i] = corner.number
+    }
+
+    for i, from in numbers {
+      to = numbers[(i + 1) % 3]
+      key = min(from, to) * 3 * faces.size + max(from, to)
+      edge_uses.push(EdgeUse { key, triangle, number: u8(i), is_rising: from < to })
+    }
+  }
+
+  edge_uses
+}
+
+// Only open edges need this check. Crossing a shared edge leaves one triangle and enters another,
+// so wherever the ground is two deep, that area ends at an open edge. And a corner that touches
+// the middle of a shared edge would overlap one of its triangles.
+fn Surface.check_open_edge(self, edge: OpenEdge) fails SurfaceProblem {
+  for footing in @footings(edge.line) {
+    Footing { triangle: other, contact } = footing
+    if other == edge.triangle { continue }
+    (first, second) = (min(edge.triangle, other), max(edge.triangle, other))
+    if contact.has_face_on_left and contact.has_length() {
+      fail SurfaceProblem.overlap(first, second)
+    }
+
+    for spot in [contact.from, contact.to] {
+      if @faces[first].height_at(spot) != @faces[second].height_at(spot) {
+        fail SurfaceProblem.two_heights(first, second, spot.at)
+      }
+    }
+  }
 }

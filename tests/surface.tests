@@ -28,3 +28,68 @@ test "a vertex with no usable height is refused only if a triangle uses it" {
   expect Surface(vertices, [[0, 1, 2]]) succeeds
   expect Surface(vertices, [[0, 1, 2], [1, 3, 2]]) fails :out_of_range(3)
 }
+
+test "triangles that overlap are refused, even at the same height" {
+  other = each(
+    "0,0,0 6,0,0 0,6,0",    // the same triangle
+    "0,0,0 6,0,0 1,1,0",    // folded back over an edge
+    "1,1,0 2,1,0 1,2,0",    // wholly inside
+    "4,4,0 -2,4,0 4,-2,0",  // with no corner inside
+  )
+
+  expect surface_of(["0,0,0 6,0,0 0,6,0", other]) fails :overlap(0, 1)
+}
+
+test "a closed solid is refused, though each of its edges is shared" {
+  vertices = points3("0,0,0 6,0,0 0,6,0 1,1,5")
+  expect Surface(vertices, [[0, 2, 1], [0, 1, 3], [1, 2, 3], [2, 0, 3]]) fails :overlap(0, 1)
+}
+
+test "a cliff is refused" {
+  low = "0,0,0 6,0,0 0,6,0"
+  expect surface_of([low, "6,0,0 6,6,0 0,6,1"]) fails :two_heights(0, 1, point(0.0, 6.0))
+  expect surface_of([low, "-0,-0,1 -1,0,0 0,-1,0"]) fails :two_heights(0, 1, point(0.0, 0.0))
+  expect surface_of([low, "3,3,1 6,5,0 5,6,0"]) fails :two_heights(0, 1, point(3.0, 3.0))
+}
+
+test "a corner may lie on another triangle's edge, at the nearest F64 to its height" {
+  third = 1.0 / 3.0
+  expect surface_of(["0,0,0 3,0,1 0,3,0", "0,0,0 1,0,{third} 0,-1,0"]) succeeds
+  expect surface_of(["0,0,0 3,0,1 0,3,0", "0,0,0 1,0,0.333 0,-1,0"]) fails :two_heights(0, 1, _)
+}
+
+// With corners on a grid this small, two triangles that overlap share one of the sampled points.
+test "two level triangles are refused just if they share some area" (a: [Tick; 6], b: [Tick; 6]) {
+  if twice_area(a) == 0 or twice_area(b) == 0 { return }
+  var overlaps = false
+  for x in 0..120 {
+    for y in 0..120 {
+      overlaps = overlaps or (is_inside(a, x, y) and is_inside(b, x, y))
+    }
+  }
+
+  if overlaps {
+    expect surface_of([level(a), level(b)]) fails :overlap(0, 1)
+  } else {
+    expect surface_of([level(a), level(b)]) succeeds
+  }
+}
+
+type Tick = Int where 0 <= it <= 2
+
+fn level(t: [Tick; 6]) -> Text { "{t[0]},{t[1]},0 {t[2]},{t[3]},0 {t[4]},{t[5]},0" }
+
+fn twice_area(t: [Tick; 6]) -> Int {
+  (t[2] - t[0]) * (t[5] - t[1]) - (t[3] - t[1]) * (t[4] - t[0])
+}
+
+// The point is in sixtieths.
+fn is_inside(t: [Tick; 6], x: Int, y: Int) -> Bool {
+  for i in 0..6 by 2 {
+    j = (i + 2) % 6
+    side = (t[j] - t[i]) * (y - 60 * t[i + 1]) - (t[j + 1] - t[i + 1]) * (x - 60 * t[i])
+    if side * twice_area(t) <= 0 { return false }
+  }
+
+  true
+}
