@@ -6,13 +6,14 @@
 
 pub module
 
-part surface
+part surface, paths
 
 import ./geometry/bounds { Bounds }
 import ./geometry/face { Contact, Face }
 import ./geometry/plan { Segment }
-import ./geometry/spot { Spot }
+import ./geometry/spot { Spot, Stations }
 import ./geometry/tree { Tree }
+import ./geometry/walk { Leg, Span, walk }
 
 // A position on the flat map: `Point { x, y }`.
 pub type Point = plan.Point

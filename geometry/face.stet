@@ -43,6 +43,8 @@ pub fn Face.height_at(self, spot: Spot) -> F64 {
   Exact.of(origin.z).times(weight).minus(drop).over(weight)
 }
 
+pub fn Face.lift(self, spot: Spot) -> Point3 { spot.at.at_height(@height_at(spot)) }
+
 // Returns the rise over the run in a segment's direction. This comes from the plane, since the
 // rounded ends of a very short piece would give any slope at all.
 pub fn Face.slope_along(self, line: Segment) -> F64 {

@@ -1,0 +1,108 @@
+// Lays a path on a surface.
+
+part of drape
+
+// A straight stretch of a path, inside one triangle or on its edge.
+pub data Piece {
+  triangle: Int,
+  segment: Int,  // It's between the path's points numbered `segment` and `segment + 1`.
+  start: Point3,
+  end: Point3,
+  start_distance: F64,  // Distances are from the path's start, as measured on the flat map.
+  end_distance: F64,
+  slope: F64,  // This is negative going downhill.
+}
+
+// A straight stretch of a path that has no ground under it, and so has no heights.
+pub data Gap { segment: Int, start: Point, end: Point, start_distance: F64, end_distance: F64 }
+
+pub type Part = piece(Piece) | gap(Gap)
+
+// The parts are in the order of travel, and each starts where the one before it ended.
+pub data DrapedPath { parts: List<Part> }
+
+// Why a path was refused. Its points are numbered from 0.
+pub type PathProblem = out_of_range(point: Int) | no_length
+
+PathProblem is Shown {
+  fn text(self) -> Text {
+    match self {
+      :out_of_range(number) => "a coordinate of point {number} {out_of_range}"
+      :no_length => "a path needs two different points"
+    }
+  }
+}
+
+// Lays the straight segments between the points on the ground, with a vertex at every edge that
+// they cross. For a closed boundary, repeat the first point at the end.
+pub fn Surface.drape_path(self, points: [Point]) -> DrapedPath fails PathProblem {
+  if points.find_where(p => not p.is_in_range()) is some(number) {
+    fail PathProblem.out_of_range(number)
+  }
+
+  var parts = List<Part>()
+  for segment in 0..points.size - 1 {
+    line = Segment { start: points[segment], end: points[segment + 1] }
+    if line.start != line.end { @drape_segment(line, segment, edit parts) }
+  }
+
+  if parts.is_empty() { fail PathProblem.no_length }
+  DrapedPath { parts }
+}
+
+fn Surface.drape_segment(self, line: Segment, segment: Int, edit parts: List<Part>) {
+  footings = @footings(line)
+  stations = stations_of(line, footings)
+  offset = parts.last()?.end_distance() else 0.0
+  for leg in legs_over(stations, footings) {
+    from = stations.spots[leg.from]
+    to = stations.spots[leg.to]
+    start_distance = offset + line.start.distance_to(from.at)
+    end_distance = offset + line.start.distance_to(to.at)
+    triangle = leg.triangle else {
+      parts.push(:gap(Gap { segment, start: from.at, end: to.at, start_distance, end_distance }))
+      continue
+    }
+
+    // Pieces that meet have the very same vertex.
+    face = @faces[triangle]
+    start = if parts.last() is some(:piece(before)) { before.end } else { face.lift(from) }
+    end = face.lift(to)
+    slope = face.slope_along(line)
+    parts.push(:piece(Piece { triangle, segment, start, end, start_distance, end_distance, slope }))
+  }
+}
+
+fn stations_of(line: Segment, footings: [Footing]) -> Stations {
+  var spots = List<Spot>()
+  for footing in footings { spots.extend([footing.contact.from, footing.contact.to]) }
+  Stations(line, spots)
+}
+
+// The sort is stable, so a shared edge goes to the triangle that was given first.
+fn legs_over(stations: Stations, footings: [Footing]) -> List<Leg> {
+  var spans = List<Span>()
+  for footing in footings {
+    from = stations.number_of(footing.contact.from)
+    to = stations.number_of(footing.contact.to)
+    if from < to { spans.push(Span { from, to, triangle: footing.triangle }) }
+  }
+
+  spans.sort_by(span => span.from)
+  walk(spans, stations.last())
+}
+
+fn Part.end_distance(self) -> F64 {
+  match self {
+    :piece(piece) => piece.end_distance
+    :gap(gap) => gap.end_distance
+  }
+}
+
+pub fn DrapedPath.pieces(self) -> List<Piece> {
+  @parts.filter_map(part => if part is :piece(piece) { piece } else { none })
+}
+
+pub fn DrapedPath.gaps(self) -> List<Gap> {
+  @parts.filter_map(part => if part is :gap(gap) { gap } else { none })
+}

@@ -1,0 +1,59 @@
+import drape { Point3, Surface, point }
+import ./samples { broken_pyramid, points, pyramid, surface_of }
+
+fn shown(p: Point3) -> Text { "{p.x},{p.y},{p.z}" }
+
+fn draped(surface: Surface, path: Str) -> List<Text> {
+  surface.drape_path(points(path)).parts.map(part => match part {
+    :piece(piece) => "{piece.triangle}: {shown(piece.start)} {shown(piece.end)}"
+    :gap(gap) => "gap: {gap.start.x},{gap.start.y} {gap.end.x},{gap.end.y}"
+  })
+}
+
+test "a path gets a vertex at every crease" {
+  expect draped(pyramid(), "0,2 8,2")
+    == ["3: 0,2,0 2,2,1.5", "0: 2,2,1.5 6,2,1.5", "1: 6,2,1.5 8,2,0"]
+}
+
+test "triangles that a path only touches get no piece" {
+  expect draped(pyramid(), "0,4 8,4") == ["3: 0,4,0 4,4,3", "1: 4,4,3 8,4,0"]
+  expect draped(pyramid(), "-1,1 1,-1") == ["gap: -1,1 1,-1"]
+}
+
+test "a shared edge appears once, in the same triangle whichever way it's followed" {
+  expect draped(pyramid(), "0,0 8,8") == ["0: 0,0,0 4,4,3", "1: 4,4,3 8,8,0"]
+  expect draped(pyramid(), "8,8 0,0") == ["1: 8,8,0 4,4,3", "0: 4,4,3 0,0,0"]
+}
+
+test "an edge that's divided on just one side also appears once" {
+  surface = surface_of(["0,0,0 2,0,1 0,-2,0", "0,0,0 4,0,2 0,4,0", "2,0,1 4,0,2 0,-2,0"])
+  expect draped(surface, "0,0 4,0") == ["0: 0,0,0 2,0,1", "1: 2,0,1 4,0,2"]
+}
+
+test "the rim is ground, and what's past it is a gap" {
+  expect draped(pyramid(), "9,0 -1,0") == ["gap: 9,0 8,0", "0: 8,0,0 0,0,0", "gap: 0,0 -1,0"]
+  expect draped(pyramid(), "1,-5e-324 2,-5e-324").size == 1
+  expect pyramid().drape_path(points("1,-5e-324 2,-5e-324")).pieces().is_empty()
+}
+
+test "a path picks the ground up again after a hole" {
+  expect draped(broken_pyramid(), "6,0 6,8")
+    == ["0: 6,0,0 6,2,1.5", "gap: 6,2 6,6", "1: 6,6,1.5 6,8,0"]
+}
+
+test "a crack too thin to survive rounding is still a gap" {
+  left = "0,0,0 {1.0.nextafter(2.0)},-1,0 1,1,0"
+  right = "{1.0.nextafter(2.0)},-1,0 2,0,0 {1.0.nextafter(2.0)},1,0"
+  expect surface_of([left, right]).drape_path(points("0.9,-0.5 1.1,-0.5")).gaps().size == 1
+}
+
+test "pieces know their segment and distance, across repeated points and a turn back" {
+  pieces = pyramid().drape_path(points("4,0 4,0 4,2 4,1")).pieces()
+  expect pieces.map(p => (p.segment, p.start_distance, p.end_distance, p.slope))
+    == [(1, 0.0, 2.0, 0.75), (2, 2.0, 3.0, -0.75)]
+}
+
+test "a path needs a length, and numbers for its points" {
+  expect pyramid().drape_path(points(each("", "1,1", "1,1 1,1"))) fails :no_length
+  expect pyramid().drape_path([point(0.0, 0.0), point(F64.nan(), 0.0)]) fails :out_of_range(1)
+}
