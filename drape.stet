@@ -6,7 +6,7 @@
 
 pub module
 
-part surface, paths
+part surface, paths, measures
 
 import ./geometry/bounds { Bounds }
 import ./geometry/face { Contact, Face }

@@ -99,8 +99,10 @@ fn Part.end_distance(self) -> F64 {
   }
 }
 
-pub fn DrapedPath.pieces(self) -> List<Piece> {
-  @parts.filter_map(part => if part is :piece(piece) { piece } else { none })
+pub fn DrapedPath.pieces(self) -> List<Piece> { pieces_of(@parts) }
+
+fn pieces_of(parts: [Part]) -> List<Piece> {
+  parts.filter_map(part => if part is :piece(piece) { piece } else { none })
 }
 
 pub fn DrapedPath.gaps(self) -> List<Gap> {
