@@ -55,13 +55,70 @@ pub fn DrapedPath.profile(self) -> List<List<Sample>> {
   lines
 }
 
+// A run of steep pieces, which are `parts[first..end]` of its path.
+pub data Stretch { first: Int, end: Int, start_distance: F64, end_distance: F64, totals: Totals }
+
+// A limit on slope was negative or NaN.
+pub data BadLimit {}
+
+BadLimit is Shown {
+  fn text(self) -> Text { "a limit on slope has to be 0 or more" }
+}
+
+// Returns the stretches where the path rises or falls more steeply than the limit, in order. A gap
+// ends a stretch, and so does a piece that's exactly at the limit.
+pub fn DrapedPath.steeper_than(self, limit: F64) -> List<Stretch> fails BadLimit {
+  claim succeeds == (limit >= 0.0)
+
+  // Each steep piece is in a stretch, and nothing else is.
+  claim if succeeds {
+    every at, part in @parts {
+      is_steep(part, limit) == any stretch in result { stretch.first <= at < stretch.end }
+    }
+  }
+
+  // None is empty, and no two overlap or could be joined.
+  claim if succeeds {
+    (every stretch in result { 0 <= stretch.first < stretch.end <= @parts.size })
+      and every i in 1..result.size { result[i - 1].end < result[i].first }
+  }
+
+  if not limit >= 0.0 { fail BadLimit {} }
+  runs = runs_where(@parts, part => part is :piece(piece) and piece.slope.abs() > limit)
+  runs.map(run => Stretch {
+    first: run.first,
+    end: run.end,
+    start_distance: @parts[run.first].start_distance(),
+    end_distance: @parts[run.end - 1].end_distance(),
+    totals: totals_of(@parts[run.first..run.end]),
+  })
+}
+
+spec fn is_steep(part: Part, limit: F64) -> Bool {
+  part is :piece(piece) and (piece.slope > limit or piece.slope < -limit)
+}
+
 // The parts numbered first..end.
 data Run { first: Int, end: Int }
 
 // Returns the longest runs of parts that pass a test, in order.
 fn runs_where(parts: [Part], passes: fn(Part) -> Bool) -> List<Run> {
+  claim every at, part in parts {
+    passes(part) == any run in result { run.first <= at < run.end }
+  }
+
+  claim every run in result { 0 <= run.first < run.end <= parts.size }
+  claim every i in 1..result.size { result[i - 1].end < result[i].first }
+
   var runs = List<Run>(), first = 0
   for at, part in parts {
+    invariant 0 <= first <= at
+    invariant every run in runs { 0 <= run.first < run.end < first }
+    invariant every i in first..at { passes(parts[i]) }
+    invariant every i in 0..first {
+      passes(parts[i]) == any run in runs { run.first <= i < run.end }
+    }
+
     if not passes(part) {
       if first < at { runs.push(Run { first, end: at }) }
       first = at + 1

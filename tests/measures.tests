@@ -1,5 +1,5 @@
-import drape { Totals }
-import ./samples { broken_pyramid, points, pyramid }
+import drape { BadLimit, DrapedPath, Totals }
+import ./samples { broken_pyramid, points, pyramid, surface_of }
 
 test "crossing a hill is longer than the map says" {
   expect pyramid().drape_path(points("0,4 6,4")).totals()
@@ -26,4 +26,37 @@ test "a profile breaks at a gap, and its distances go on across it" {
   profile = broken_pyramid().drape_path(points("6,-1 6,7 4,7")).profile()
   expect profile.map(line => line.map(sample => (sample.distance, sample.height)))
     == [[(1.0, 0.0), (3.0, 1.5)], [(7.0, 1.5), (8.0, 0.75), (10.0, 0.75)]]
+}
+
+fn steep(path: DrapedPath, limit: F64) -> List<(F64, F64)> {
+  path.steeper_than(limit).map(stretch => (stretch.start_distance, stretch.end_distance))
+}
+
+test "steep pieces join into one stretch, over a corner or a summit" {
+  [stretch] = pyramid().drape_path(points("-1,4 2,4 6,4 6,5")).steeper_than(0.5) else {
+    panic("there should be one")
+  }
+
+  expect (stretch.first, stretch.end) == (1, 4)
+  expect (stretch.start_distance, stretch.end_distance) == (1.0, 7.0)
+  expect (stretch.totals.climb, stretch.totals.descent) == (3.0, 1.5)
+}
+
+test "level ground or a gap ends a stretch" {
+  expect steep(pyramid().drape_path(points("6,0 6,8")), 0.0) == [(0.0, 2.0), (6.0, 8.0)]
+  expect steep(broken_pyramid().drape_path(points("6,0 6,8")), 0.0) == [(0.0, 2.0), (6.0, 8.0)]
+}
+
+test "a ramp that's built exactly to the limit is never over it" {
+  ramp = surface_of(["0,0,0 100,0,10 0,100,0"])
+  for tenths in 1..100 {
+    path = ramp.drape_path(points("0.05,1 {F64(tenths) / 10.0},1"))
+    expect steep(path, 0.1).is_empty() and steep(path, 0.0999999999).size == 1
+  }
+}
+
+test "a limit that would hide every slope, or report level ground, is refused" {
+  path = pyramid().drape_path(points("0,4 8,4"))
+  expect path.steeper_than(each(F64.nan(), -0.1)) fails BadLimit {}
+  expect steep(path, F64.infinity()).is_empty()
 }
