@@ -44,6 +44,11 @@ pub fn Segment.turn_to(self, other: Segment) -> Int {
   cross(self, other).sign()
 }
 
+// Whether either segment is wholly on one side of the other's line, and so can't touch it.
+pub fn Segment.is_clear_of(self, other: Segment) -> Bool {
+  @side_of(other.start) * @side_of(other.end) > 0 or other.side_of(@start) * other.side_of(@end) > 0
+}
+
 // The cross product of the two segments' directions.
 pub fn cross(a: Segment, b: Segment) -> Exact {
   left = change(a.start.x, a.end.x).times(change(b.start.y, b.end.y))

@@ -10,6 +10,9 @@ pub type Spot { pub readonly at: Point, lines: (Segment, Segment)? }
 // The position (x / weight, y / weight).
 pub data Fraction { x: Exact, y: Exact, weight: Exact }
 
+// The part of a segment between two spots, in the segment's direction.
+pub data Stroke { line: Segment, from: Spot, to: Spot }
+
 pub fn Spot.of(point: Point) -> Spot { Spot { at: point, lines: none } }
 
 // Returns where two segments' lines cross. They mustn't be parallel.
@@ -116,4 +119,9 @@ pub fn Stations.last(self) -> Int { @spots.size - 1 }
 
 pub fn Stations.number_of(self, spot: Spot) -> Int {
   @spots.partition_point(station => station.order_along(spot, @line) < 0)
+}
+
+// Returns the stroke from a station to the next one.
+pub fn Stations.stroke(self, number: Int) -> Stroke {
+  Stroke { line: @line, from: @spots[number], to: @spots[number + 1] }
 }

@@ -1,0 +1,106 @@
+// A polygon that has been checked, and can say which parts of a segment are inside it.
+
+import ./bounds { Bounds }
+import ./exact { Exact }
+import ./plan { Point, Segment, cross }
+import ./spot { Spot, Stations, Stroke }
+import ./tree { Tree }
+
+// Each edge has the inside on its left and the outside on its right.
+pub type Region { edges: List<Segment>, tree: Tree }
+
+// The rings don't mark out one inside and one outside.
+pub data Tangled { near: Point }
+
+// A stroke, and how many times the rings wind around the area on each side of it.
+pub data Flanks { stroke: Stroke, left: Int, right: Int }
+
+// Where a segment meets an edge, and what that adds to the winding on each side of the segment.
+data Meeting { spot: Spot, left: Int, right: Int }
+
+// The first ring is the outline and the rest are holes. Each may turn either way, and has at least
+// three points, none of which is the same as the next. Rings may touch at single points.
+pub fn Region.new(rings: [List<Point>]) -> Region fails Tangled {
+  var ring_edges = List<List<Segment>>()
+  for number, ring in rings { ring_edges.push(edges_of(ring, is_hole: number > 0)) }
+  whole = region_of(ring_edges.flatten())
+
+  // Edges are cut where a corner touches them, so that rings only ever meet end to end.
+  var cut_edges = List<Segment>()
+  for edges in ring_edges {
+    for number, edge in edges {
+      // An edge that only touches its two neighbors has the same windings as the one before it.
+      if number > 0 and whole.count_near(edge) == 3 {
+        cut_edges.push(edge)
+        continue
+      }
+
+      for Flanks { stroke, left, right } in whole.flanks(edge) {
+        if left != 1 or right != 0 { fail Tangled { near: stroke.from.at } }
+        cut_edges.push(Segment { start: stroke.from.at, end: stroke.to.at })
+      }
+    }
+  }
+
+  if cut_edges.size == whole.edges.size { whole } else { region_of(cut_edges) }
+}
+
+fn region_of(take edges: List<Segment>) -> Region {
+  tree = Tree(edges.map(edge => Bounds.around(edge)))
+  Region { edges, tree }
+}
+
+// An outline's edges run counterclockwise, and a hole's run clockwise.
+fn edges_of(ring: [Point], is_hole: Bool) -> List<Segment> {
+  edges = List.filled_by(ring.size, i => Segment { start: ring[i], end: ring[(i + 1) % ring.size] })
+  var area = Exact.of(0.0)
+  for edge in edges {
+    area = area.plus(cross(Segment { start: ring[0], end: edge.start }, edge))
+  }
+
+  if (area.sign() < 0) == is_hole { edges } else { edges.reversed().map(edge => edge.reversed()) }
+}
+
+// Counts the edges that touch a segment.
+fn Region.count_near(self, line: Segment) -> Int {
+  @tree.search(bounds => bounds.meets(line)).count(edge => not @edges[edge].is_clear_of(line))
+}
+
+// Cuts a segment wherever it meets an edge, and says what's on each side of each stroke.
+pub fn Region.flanks(self, line: Segment) -> List<Flanks> {
+  // Both windings are 0 far behind the segment. Each side is followed as if the line were moved a
+  // hair that way, so a corner that's on the line counts as being on its other side.
+  var left = 0, right = 0, meetings = List<Meeting>()
+  for number in @tree.search(bounds => bounds.meets_ray_to_end_of(line)) {
+    edge = @edges[number]
+    from = line.side_of(edge.start)
+    to = line.side_of(edge.end)
+    inward = (from - to).sign()
+    if inward == 0 or edge.side_of(line.end) * inward <= 0 { continue }
+
+    left_change = if from > 0 or to > 0 { inward } else { 0 }
+    right_change = if from < 0 or to < 0 { inward } else { 0 }
+    if edge.side_of(line.start) * inward >= 0 {
+      left += left_change
+      right += right_change
+    } else {
+      spot = Spot.crossing(line, edge)
+      meetings.push(Meeting { spot, left: left_change, right: right_change })
+    }
+  }
+
+  stations = Stations(line, meetings.map(meeting => meeting.spot))
+  var changes = List.filled(stations.last(), (0, 0)), flanks = List<Flanks>()
+  for meeting in meetings {
+    edit change = changes[stations.number_of(meeting.spot)]
+    change = (change.0 + meeting.left, change.1 + meeting.right)
+  }
+
+  for number, (left_change, right_change) in changes {
+    left += left_change
+    right += right_change
+    flanks.push(Flanks { stroke: stations.stroke(number), left, right })
+  }
+
+  flanks
+}
