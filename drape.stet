@@ -6,12 +6,14 @@
 
 pub module
 
-part surface, paths, measures
+part surface, paths, measures, polygons
 
 import ./geometry/bounds { Bounds }
 import ./geometry/face { Contact, Face }
 import ./geometry/plan { Segment }
-import ./geometry/spot { Spot, Stations }
+import ./geometry/region { Region, Tangled }
+import ./geometry/rings { shapes_of }
+import ./geometry/spot { Spot, Stations, Stroke }
 import ./geometry/tree { Tree }
 import ./geometry/walk { Leg, Span, walk }
 

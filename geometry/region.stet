@@ -4,10 +4,10 @@ import ./bounds { Bounds }
 import ./exact { Exact }
 import ./plan { Point, Segment, cross }
 import ./spot { Spot, Stations, Stroke }
-import ./tree { Tree }
+import ./tree { Place, Tree }
 
 // Each edge has the inside on its left and the outside on its right.
-pub type Region { edges: List<Segment>, tree: Tree }
+pub type Region { pub readonly edges: List<Segment>, tree: Tree }
 
 // The rings don't mark out one inside and one outside.
 pub data Tangled { near: Point }
@@ -103,4 +103,32 @@ pub fn Region.flanks(self, line: Segment) -> List<Flanks> {
   }
 
   flanks
+}
+
+// Returns the parts of a segment that have the inside on both sides.
+pub fn Region.strokes_within(self, line: Segment) -> List<Stroke> {
+  @flanks(line)
+    .filter(flanks => flanks.left == 1 and flanks.right == 1)
+    .map(flanks => flanks.stroke)
+}
+
+// A rectangle is on the border if any edge touches it.
+pub fn Region.place_of(self, area: Bounds) -> Place {
+  if @tree.has_any(bounds => bounds.overlaps(area), edge => area.meets(@edges[edge])) {
+    return :border
+  }
+
+  if @surrounds(Point { x: area.west, y: area.south }) { :inside } else { :outside }
+}
+
+// Counts the edges due west of a point, which mustn't be on one.
+fn Region.surrounds(self, point: Point) -> Bool {
+  ray = Bounds { ..Bounds.at(point), west: -F64.infinity() }
+  crossed = @tree.search(bounds => bounds.overlaps(ray)).count(number => {
+    edge = @edges[number]
+    starts_north = edge.start.y > point.y
+    starts_north != (edge.end.y > point.y) and starts_north == (edge.side_of(point) > 0)
+  })
+
+  crossed % 2 == 1
 }

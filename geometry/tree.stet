@@ -52,21 +52,62 @@ fn middle_key(bounds: Bounds, by_x: Bool) -> Int {
 // Returns the shapes whose bounds pass a test, in no particular order. If the test passes a
 // rectangle, it has to pass any that contains it.
 pub fn Tree.search(self, is_near: fn(Bounds) -> Bool) -> List<Int> {
-  var found = List<Int>(), number = 0
+  var found = List<Int>()
+  @descend((bounds, entries) => {
+    if not is_near(bounds) { return false }
+    if entries is [only] { found.push(only.shape) }
+    true
+  })
+
+  found
+}
+
+// Whether any shape that `search` would return also matches.
+pub fn Tree.has_any(self, is_near: fn(Bounds) -> Bool, matches: fn(Int) -> Bool) -> Bool {
+  var is_found = false
+  @descend((bounds, entries) => {
+    if is_found or not is_near(bounds) { return false }
+    if entries is [only] { is_found = matches(only.shape) }
+    true
+  })
+
+  is_found
+}
+
+// Where a rectangle is, compared with some area.
+pub type Place = inside | outside | border
+
+pub data Sifted { inside: List<Int> = [], border: List<Int> = [] }
+
+// Sorts shapes by where their bounds are. A whole branch that's inside or outside is asked once.
+pub fn Tree.sift(self, place_of: fn(Bounds) -> Place) -> Sifted {
+  var sifted = Sifted {}
+  @descend((bounds, entries) => {
+    place = place_of(bounds)
+    if place is :inside {
+      for entry in entries { sifted.inside.push(entry.shape) }
+    }
+
+    if place is :border and entries is [only] { sifted.border.push(only.shape) }
+    place is :border
+  })
+
+  sifted
+}
+
+// Offers ever smaller groups of entries, down to single ones, within each group that's entered.
+fn Tree.descend(self, enters: fn(Bounds, [Entry]) -> Bool) {
+  var number = 0
   while number < @nodes.size {
     node = @nodes[number]
-    if not is_near(node.bounds) {
+    if not enters(node.bounds, @entries[node.first..node.end]) {
       number = node.next
       continue
     }
 
     number += 1
-    if node.next == number {
-      for entry in @entries[node.first..node.end] {
-        if is_near(entry.bounds) { found.push(entry.shape) }
-      }
+    if node.next == number and node.end - node.first > 1 {
+      for at in node.first..node.end { _ = enters(@entries[at].bounds, @entries[at..at + 1]) }
     }
   }
-
-  found
 }

@@ -1,0 +1,102 @@
+// Clips a polygon to the faces beneath it.
+
+part of drape
+
+// An area on the flat map. A ring's last point joins its first, which needn't be repeated.
+pub data Polygon { outline: List<Point>, holes: List<List<Point>> = [] }
+
+// A connected part of a polygon, inside one triangle. Seen from above, its outline runs
+// counterclockwise and its holes run clockwise. Its slope is the triangle's, straight uphill.
+pub data Patch { triangle: Int, outline: List<Point3>, holes: List<List<Point3>>, slope: F64 }
+
+// The patches are in the order of their triangles.
+pub data DrapedPolygon { patches: List<Patch> }
+
+// Why a polygon was refused. Ring 0 is the outline, and the holes follow it.
+pub type PolygonProblem =
+  | out_of_range(ring: Int, point: Int)
+  | too_few_points(ring: Int)
+  | tangled(near: Point)
+
+PolygonProblem is Shown {
+  fn text(self) -> Text {
+    match self {
+      :out_of_range(ring, number) => "a coordinate of point {number} in ring {ring} {out_of_range}"
+      :too_few_points(ring) => "ring {ring} needs three different points"
+      :tangled(near) => {
+        "near ({near.x}, {near.y}), edges cross or run together, or a hole has no area around it"
+      }
+    }
+  }
+}
+
+// The rings may turn either way, and may touch at single points. They may not cross or run along
+// each other or themselves, since it would then be a guess which area was meant.
+pub fn Surface.drape_polygon(self, polygon: Polygon) -> DrapedPolygon fails PolygonProblem {
+  region = region_of(polygon)
+
+  // The polygon's own edges, by the triangle that's on their inner side.
+  var cuts = Map<Int, List<Stroke>>()
+  for line in region.edges {
+    for Footing { triangle, contact } in @footings(line) {
+      if contact.has_face_on_left and contact.has_length() {
+        cuts.get_or_insert(triangle, []).push(Stroke { line, from: contact.from, to: contact.to })
+      }
+    }
+  }
+
+  sifted = @tree.sift(bounds => region.place_of(bounds))
+  var patches = sifted.inside.map(triangle => @whole_patch(triangle))
+  for triangle in sifted.border {
+    if cuts.swap_remove(triangle) is some(strokes) {
+      patches.append(@cut_patches(triangle, strokes, region))
+    } else if region.flanks(@faces[triangle].edge(0))[0].left == 1 {
+      // No edge divides this triangle, so it's all on the same side as its first edge.
+      patches.push(@whole_patch(triangle))
+    }
+  }
+
+  patches.sort_by_int(patch => patch.triangle)
+  DrapedPolygon { patches }
+}
+
+fn region_of(polygon: Polygon) -> Region fails PolygonProblem {
+  var rings: List<List<Point>> = [polygon.outline] + polygon.holes
+  for number, edit ring in rings {
+    if ring.find_where(p => not p.is_in_range()) is some(at) {
+      fail PolygonProblem.out_of_range(number, at)
+    }
+
+    ring.dedup()
+    if ring.size > 1 and ring.first() == ring.last() { _ = ring.pop() }
+    if ring.size < 3 { fail PolygonProblem.too_few_points(number) }
+  }
+
+  Region(rings) catch Tangled(tangled) { fail PolygonProblem.tangled(tangled.near) }
+}
+
+fn Surface.whole_patch(self, triangle: Int) -> Patch {
+  face = @faces[triangle]
+  Patch { triangle, outline: face.corners.list(), holes: [], slope: face.steepest_slope() }
+}
+
+// A patch is bounded by the polygon's edges in the triangle, and the triangle's edges in the
+// polygon.
+fn Surface.cut_patches(
+  self,
+  triangle: Int,
+  take cuts: List<Stroke>,
+  region: Region,
+) -> List<Patch> {
+  face = @faces[triangle]
+  var strokes = take cuts
+  for number in 0..3 { strokes.append(region.strokes_within(face.edge(number))) }
+
+  slope = face.steepest_slope()
+  shapes_of(strokes).map(shape => Patch {
+    triangle,
+    outline: shape.outline.map(spot => face.lift(spot)),
+    holes: shape.holes.map(hole => hole.map(spot => face.lift(spot))),
+    slope,
+  })
+}

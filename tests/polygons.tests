@@ -1,0 +1,60 @@
+import drape { DrapedPolygon, Point3, Polygon, Surface, point }
+import ./samples { points, pyramid, surface_of }
+
+// The first ring is the outline.
+fn draped(surface: Surface, rings: [Str]) -> DrapedPolygon {
+  holes = rings[1..].map(ring => points(ring))
+  surface.drape_polygon(Polygon { outline: points(rings[0]), holes })
+}
+
+fn patches(surface: Surface, rings: [Str]) -> List<Text> {
+  draped(surface, rings).patches.map(patch => {
+    shown_rings = ([patch.outline] + patch.holes).map(ring => shown(ring.map(p => shown3(p))))
+    "{patch.triangle}: {shown_rings.join(" - ")}"
+  })
+}
+
+fn shown3(p: Point3) -> Text { "{p.x},{p.y},{p.z}" }
+
+// A ring is shown from its least corner.
+fn shown(take corners: List<Text>) -> Text {
+  var ring = take corners
+  ring.rotate_left(ring.find_min_by(corner => corner) else 0)
+  ring.join(" ")
+}
+
+test "a field over a summit gets a patch on each face, however its ring is written" {
+  ring = each("2,2 6,2 6,6 2,6", "2,2 2,6 6,6 6,2", "2,2 6,2 6,2 6,6 2,6 2,2")
+  expect patches(pyramid(), [ring]) == [
+    "0: 2,2,1.5 6,2,1.5 4,4,3",
+    "1: 4,4,3 6,2,1.5 6,6,1.5",
+    "2: 2,6,1.5 4,4,3 6,6,1.5",
+    "3: 2,2,1.5 4,4,3 2,6,1.5",
+  ]
+}
+
+test "a polygon that follows a triangle's edges gets nothing from its neighbors" {
+  expect patches(pyramid(), ["0,0 8,0 4,4"]) == ["0: 0,0,0 8,0,0 4,4,3"]
+}
+
+test "a polygon keeps its hole inside one triangle" {
+  expect patches(pyramid(), ["1,0 7,0 4,3", "3,1 5,1 4,2"])
+    == ["0: 1,0,0 7,0,0 4,3,2.25 - 3,1,0.75 4,2,1.5 5,1,0.75"]
+}
+
+test "a polygon that enters a triangle twice has two patches there" {
+  expect patches(pyramid(), ["2,1 2,-2 6,-2 6,1 5,-1 3,-1"])
+    == ["0: 2,0,0 2.5,0,0 2,1,0.75", "0: 5.5,0,0 6,0,0 6,1,0.75"]
+}
+
+test "a triangle inside the polygon is whole, and one inside a hole is left out" {
+  surface = surface_of(["1,1,0 2,1,0 1,2,0", "5,5,0 6,5,0 5,6,0"])
+  expect patches(surface, ["0,0 9,0 9,9 0,9", "4,4 8,4 4,8"]) == ["0: 1,1,0 2,1,0 1,2,0"]
+}
+
+test "a bad ring is refused by its number" {
+  expect draped(pyramid(), [each("", "1,1 2,2 1,1")]) fails :too_few_points(0)
+  expect draped(pyramid(), ["0,0 8,0 0,8", "1,1 1,1 1,1"]) fails :too_few_points(1)
+  expect draped(pyramid(), ["0,0 8,0 0,8", "1,1 2,1 1,1e200"]) fails :out_of_range(1, 2)
+  expect draped(pyramid(), ["0,0 6,6 6,0 0,6"]) fails :tangled(_)
+}
