@@ -9,8 +9,9 @@ pub data Polygon { outline: List<Point>, holes: List<List<Point>> = [] }
 // counterclockwise and its holes run clockwise. Its slope is the triangle's, straight uphill.
 pub data Patch { triangle: Int, outline: List<Point3>, holes: List<List<Point3>>, slope: F64 }
 
-// The patches are in the order of their triangles.
-pub data DrapedPolygon { patches: List<Patch> }
+// The patches are in the order of their triangles. Each gap is a connected part of the polygon that
+// has no ground under it, and its rings turn as a patch's do.
+pub data DrapedPolygon { patches: List<Patch>, gaps: List<Polygon> }
 
 // Why a polygon was refused. Ring 0 is the outline, and the holes follow it.
 pub type PolygonProblem =
@@ -35,29 +36,19 @@ PolygonProblem is Shown {
 pub fn Surface.drape_polygon(self, polygon: Polygon) -> DrapedPolygon fails PolygonProblem {
   region = region_of(polygon)
 
-  // The polygon's own edges, by the triangle that's on their inner side.
-  var cuts = Map<Int, List<Stroke>>()
+  // Each part of the polygon's edges goes to the triangle on its inner side, or else to the gaps.
+  var cuts = Map<Int, List<Stroke>>(), bare = List<Stroke>()
   for line in region.edges {
-    for Footing { triangle, contact } in @footings(line) {
+    footings = @footings(line)
+    bare.append(bare_strokes(line, footings))
+    for Footing { triangle, contact } in footings {
       if contact.has_face_on_left and contact.has_length() {
         cuts.get_or_insert(triangle, []).push(Stroke { line, from: contact.from, to: contact.to })
       }
     }
   }
 
-  sifted = @tree.sift(bounds => region.place_of(bounds))
-  var patches = sifted.inside.map(triangle => @whole_patch(triangle))
-  for triangle in sifted.border {
-    if cuts.swap_remove(triangle) is some(strokes) {
-      patches.append(@cut_patches(triangle, strokes, region))
-    } else if region.flanks(@faces[triangle].edge(0))[0].left == 1 {
-      // No edge divides this triangle, so it's all on the same side as its first edge.
-      patches.push(@whole_patch(triangle))
-    }
-  }
-
-  patches.sort_by_int(patch => patch.triangle)
-  DrapedPolygon { patches }
+  DrapedPolygon { patches: @patches_in(region, cuts), gaps: @gaps_in(region, bare) }
 }
 
 fn region_of(polygon: Polygon) -> Region fails PolygonProblem {
@@ -73,6 +64,22 @@ fn region_of(polygon: Polygon) -> Region fails PolygonProblem {
   }
 
   Region(rings) catch Tangled(tangled) { fail PolygonProblem.tangled(tangled.near) }
+}
+
+fn Surface.patches_in(self, region: Region, cuts: Map<Int, List<Stroke>>) -> List<Patch> {
+  sifted = @face_tree.sift(bounds => region.place_of(bounds))
+  var patches = sifted.inside.map(triangle => @whole_patch(triangle))
+  for triangle in sifted.border {
+    if cuts.get(triangle) is some(strokes) {
+      patches.append(@cut_patches(triangle, strokes, region))
+    } else if region.flanks(@faces[triangle].edge(0))[0].left == 1 {
+      // No edge divides this triangle, so it's all on the same side as its first edge.
+      patches.push(@whole_patch(triangle))
+    }
+  }
+
+  patches.sort_by_int(patch => patch.triangle)
+  patches
 }
 
 fn Surface.whole_patch(self, triangle: Int) -> Patch {
@@ -98,5 +105,21 @@ fn Surface.cut_patches(
     outline: shape.outline.map(spot => face.lift(spot)),
     holes: shape.holes.map(hole => hole.map(spot => face.lift(spot))),
     slope,
+  })
+}
+
+// A gap is bounded by the polygon's edges off the ground, and the ground's rim in the polygon.
+fn Surface.gaps_in(self, region: Region, take bare: List<Stroke>) -> List<Polygon> {
+  var strokes = take bare
+  sifted = @rim_tree.sift(bounds => region.place_of(bounds))
+  for number in sifted.border { strokes.append(region.strokes_within(@rim[number])) }
+  for number in sifted.inside {
+    line = @rim[number]
+    strokes.push(Stroke { line, from: Spot.of(line.start), to: Spot.of(line.end) })
+  }
+
+  shapes_of(strokes).map(shape => Polygon {
+    outline: shape.outline.map(spot => spot.at),
+    holes: shape.holes.map(hole => hole.map(spot => spot.at)),
   })
 }

@@ -3,7 +3,14 @@
 part of drape
 
 // Triangles with one height for each position. They may leave holes, and needn't be connected.
-pub type Surface { faces: List<Face>, tree: Tree }
+pub type Surface {
+  faces: List<Face>,
+  face_tree: Tree,
+
+  // Where the ground ends. Each segment has none on its left, and they only meet end to end.
+  rim: List<Segment>,
+  rim_tree: Tree,
+}
 
 // Why a surface was refused. Vertices and triangles are numbered from 0, in the order given.
 pub type SurfaceProblem =
@@ -43,16 +50,20 @@ pub fn Surface.new(vertices: [Point3], triangles: [[Int; 3]]) -> Surface fails S
     faces.push(face else fail SurfaceProblem.no_area(triangle))
   }
 
-  tree = Tree(faces.map(face => face.bounds()))
-  surface = Surface { faces, tree }
-  for edge in open_edges(surface.faces) { surface.check_open_edge(edge) }
+  face_tree = Tree(faces.map(face => face.bounds()))
+  var surface = Surface { faces, face_tree, rim: [], rim_tree: Tree([]) }
+  open = open_edges(surface.faces)
+  for edge in open { surface.check_open_edge(edge) }
+
+  surface.rim = open.flat_map(edge => surface.rim_along(edge))
+  surface.rim_tree = Tree(surface.rim.map(line => Bounds.around(line)))
   surface
 }
 
 // Returns none where there's no ground. A triangle's edges and corners count as ground.
 pub fn Surface.height_at(self, position: Point) -> F64? {
   if not position.is_in_range() { return none }
-  nearby = @tree.search(bounds => bounds.overlaps(Bounds.at(position)))
+  nearby = @face_tree.search(bounds => bounds.overlaps(Bounds.at(position)))
   triangle = try nearby.filter(triangle => @faces[triangle].covers(position)).min()
   @faces[triangle].height_at(Spot.of(position))
 }
@@ -62,7 +73,7 @@ data Footing { triangle: Int, contact: Contact }
 
 // Returns every triangle that a segment touches, in the order that they were given.
 fn Surface.footings(self, line: Segment) -> List<Footing> {
-  nearby = @tree.search(bounds => bounds.meets(line)).sorted()
+  nearby = @face_tree.search(bounds => bounds.meets(line)).sorted()
   nearby.filter_map(triangle => Footing { triangle, contact: try @faces[triangle].contact(line) })
 }
 
@@ -133,4 +144,25 @@ fn Surface.check_open_edge(self, edge: OpenEdge) fails SurfaceProblem {
       }
     }
   }
+}
+
+// An open edge may still have ground beyond it, where that side is divided differently. Triangles
+// that don't overlap only meet at corners, so no end here has been rounded.
+fn Surface.rim_along(self, edge: OpenEdge) -> List<Segment> {
+  line = edge.line.reversed()
+  strokes = bare_strokes(line, @footings(line))
+  strokes.map(stroke => Segment { start: stroke.from.at, end: stroke.to.at })
+}
+
+// Returns the parts of a segment that have no ground on their left, cut wherever ground touches
+// them.
+fn bare_strokes(line: Segment, footings: [Footing]) -> List<Stroke> {
+  stations = stations_of(line, footings)
+  var strokes = List<Stroke>()
+  for leg in legs_over(stations, footings.filter(footing => footing.contact.has_face_on_left)) {
+    if leg.triangle is not none { continue }
+    for number in leg.from..leg.to { strokes.push(stations.stroke(number)) }
+  }
+
+  strokes
 }

@@ -1,5 +1,5 @@
 import drape { DrapedPolygon, Point3, Polygon, Surface, point }
-import ./samples { points, pyramid, surface_of }
+import ./samples { broken_pyramid, points, pyramid, surface_of }
 
 // The first ring is the outline.
 fn draped(surface: Surface, rings: [Str]) -> DrapedPolygon {
@@ -57,4 +57,32 @@ test "a bad ring is refused by its number" {
   expect draped(pyramid(), ["0,0 8,0 0,8", "1,1 1,1 1,1"]) fails :too_few_points(1)
   expect draped(pyramid(), ["0,0 8,0 0,8", "1,1 2,1 1,1e200"]) fails :out_of_range(1, 2)
   expect draped(pyramid(), ["0,0 6,6 6,0 0,6"]) fails :tangled(_)
+}
+
+fn gaps(surface: Surface, rings: [Str]) -> List<Text> {
+  draped(surface, rings).gaps.map(gap => {
+    ([gap.outline] + gap.holes).map(ring => shown(ring.map(p => "{p.x},{p.y}"))).join(" - ")
+  })
+}
+
+test "a polygon that's just covered has no gap" {
+  expect gaps(pyramid(), ["0,0 8,0 8,8 0,8"]).is_empty()
+}
+
+test "a hole in the ground is a gap" {
+  expect gaps(broken_pyramid(), ["2,1 6,1 6,7 2,7"]) == ["4,4 6,2 6,6"]
+}
+
+test "a polygon that's beside the ground is one gap, and has no patch" {
+  expect gaps(pyramid(), ["8,0 9,0 8,8"]) == ["8,0 9,0 8,8"]
+  expect patches(pyramid(), ["8,0 9,0 8,8"]).is_empty()
+}
+
+test "an island is a hole in the gap around it" {
+  expect gaps(pyramid(), ["-1,-1 9,-1 9,9 -1,9"]) == ["-1,-1 9,-1 9,9 -1,9 - 0,0 0,8 8,8 8,0"]
+}
+
+test "there's no gap along an edge that's divided on just one side" {
+  surface = surface_of(["0,0,0 2,0,1 2,-2,0", "0,0,0 4,0,2 2,4,0", "2,0,1 4,0,2 2,-2,0"])
+  expect gaps(surface, ["1,0 2,-1 3,0 2,1"]).is_empty()
 }
