@@ -6,8 +6,9 @@
 
 pub module
 
-part surface, paths, measures, polygons
+part surface, paths, measures, polygons, areas
 
+import vectors { Vec3, vec3 }
 import ./geometry/bounds { Bounds }
 import ./geometry/face { Contact, Face }
 import ./geometry/plan { Segment }

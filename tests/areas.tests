@@ -1,0 +1,30 @@
+import drape { Areas, BadLimit, Polygon }
+import ./samples { broken_pyramid, points, pyramid, surface_of }
+
+test "a hill has more ground than the map shows, and a gap has none" {
+  field = Polygon { outline: points("2,2 6,2 6,6 2,6") }
+  expect broken_pyramid().drape_polygon(field).areas()
+    == Areas { plan_area: 12.0, surface_area: 15.0, gap_area: 4.0 }
+}
+
+test "holes are taken off patches and gaps" {
+  field = Polygon { outline: points("-1,-1 9,-1 9,9 -1,9"), holes: [points("3,1 5,1 4,2")] }
+  expect field.area() == 99.0
+  expect pyramid().drape_polygon(field).areas()
+    == Areas { plan_area: 63.0, surface_area: 78.75, gap_area: 36.0 }
+}
+
+test "a small plot far from the origin keeps its area" {
+  surface = surface_of(["1e12,1e12,0 1000000000008,1e12,6 1e12,1000000000008,0"])
+  plot = Polygon { outline: points("1e12,1e12 1000000000002,1e12 1e12,1000000000001") }
+  expect surface.drape_polygon(plot).areas()
+    == Areas { plan_area: 1.0, surface_area: 1.25, gap_area: 0.0 }
+}
+
+test "only patches over the limit are steep" {
+  surface = surface_of(["0,0,0 4,0,0 0,4,1", "0,0,0 4,0,0 0,-4,3"])
+  field = surface.drape_polygon(Polygon { outline: points("0,-1 1,0 0,1") })
+  expect field.steeper_than(0.2).map(patch => patch.slope) == [0.25, 0.75]
+  expect field.steeper_than(0.25).map(patch => patch.triangle) == [1]
+  expect field.steeper_than(each(F64.nan(), -1.0)) fails BadLimit {}
+}
