@@ -34,6 +34,10 @@ pub fn Face.covers(self, point: Point) -> Bool {
 
 // Returns the nearest F64 to the height of the face's plane.
 pub fn Face.height_at(self, spot: Spot) -> F64 {
+  for corner in @corners {
+    if spot.is_exactly(corner.plan()) { return corner.z }
+  }
+
   origin = @corners[0]
   normal = @normal()
   fraction = spot.fraction()

@@ -41,6 +41,11 @@ pub fn Segment.turn_to(self, other: Segment) -> Int {
   doubt = 1e-15 * (left.abs() + right.abs()) + 1e-300
   if left - right > doubt { return 1 }
   if right - left > doubt { return -1 }
+
+  // A product with a zero in it is common on a grid, and then the factors' signs are enough.
+  left_sign = compare(@end.x, @start.x) * compare(other.end.y, other.start.y)
+  right_sign = compare(@end.y, @start.y) * compare(other.end.x, other.start.x)
+  if left_sign == 0 or right_sign == 0 { return left_sign - right_sign }
   cross(self, other).sign()
 }
 

@@ -30,6 +30,8 @@ pub fn Spot.crossing(a: Segment, b: Segment) -> Spot {
   Spot { at, lines: (a, b) }
 }
 
+pub fn Spot.is_exactly(self, point: Point) -> Bool { @lines is none and @at == point }
+
 pub fn Spot.fraction(self) -> Fraction {
   if @lines is some((a, b)) { return crossing_fraction(a, b) }
   Fraction { x: Exact.of(@at.x), y: Exact.of(@at.y), weight: Exact.of(1.0) }
