@@ -92,14 +92,14 @@ fn legs_over(stations: Stations, footings: [Footing]) -> List<Leg> {
   walk(spans, stations.last())
 }
 
-fn Part.start_distance(self) -> F64 {
+pub fn Part.start_distance(self) -> F64 {
   match self {
     :piece(piece) => piece.start_distance
     :gap(gap) => gap.start_distance
   }
 }
 
-fn Part.end_distance(self) -> F64 {
+pub fn Part.end_distance(self) -> F64 {
   match self {
     :piece(piece) => piece.end_distance
     :gap(gap) => gap.end_distance

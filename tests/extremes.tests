@@ -1,0 +1,72 @@
+// Coordinates that no survey would give, and the messages for what's refused.
+
+import drape { BadLimit, PathProblem, Point, Polygon, PolygonProblem, SurfaceProblem, point }
+import random { Rng }
+import ./samples { broken_pyramid }
+
+// Mostly on the pyramid's lines or a hair off them, and sometimes vast.
+fn wild_point(edit rng: Rng) -> Point {
+  var both = [0.0, 0.0]
+  for edit x in both {
+    x = F64(2 * rng.between(0, 4))
+    match rng.below(8) {
+      0 => x = x.nextafter(9.0)
+      1 => x = x.nextafter(-1.0)
+      2 => x = (rng.float() - 0.5).ldexp(rng.between(-1074, 332))
+      else => {}
+    }
+  }
+
+  point(both[0], both[1])
+}
+
+test "a wild path is still unbroken from its first point to its last" (seed: Int) {
+  var rng = random.new(seed)
+  corners = [point(-1.0, 3.0), wild_point(edit rng), wild_point(edit rng), wild_point(edit rng)]
+  var reached = corners[0], distance = 0.0
+  for part in broken_pyramid().drape_path(corners).parts {
+    (start, end) = match part {
+      :piece(piece) => (piece.start.plan(), piece.end.plan())
+      :gap(gap) => (gap.start, gap.end)
+    }
+
+    expect start == reached
+      and part.start_distance() == distance
+      and part.end_distance() >= distance
+    if part is :piece(piece) {
+      expect 0.0 <= piece.end.z <= 3.0 and piece.slope.abs() <= 0.75001
+    }
+
+    reached = end
+    distance = part.end_distance()
+  }
+
+  expect reached == corners[3]
+}
+
+test "a wild polygon and its mirror image cover the same ground" (seed: Int) {
+  var rng = random.new(seed), outline = List<Point>()
+  for _ in 0..rng.between(3, 5) { outline.push(wild_point(edit rng)) }
+  field = broken_pyramid().drape_polygon(Polygon { outline }) catch _ { return }
+
+  // Swapping x and y moves the missing face, so only the south and west ones are compared.
+  mirrored = broken_pyramid().drape_polygon(Polygon { outline: outline.map(p => point(p.y, p.x)) })
+  south = field.patches.filter(patch => patch.triangle == 0).flat_map(patch => patch.outline)
+  west = mirrored.patches.filter(patch => patch.triangle == 2).flat_map(patch => patch.outline)
+  expect south.map(p => (p.x, p.y, p.z)).sorted() == west.map(p => (p.y, p.x, p.z)).sorted()
+}
+
+test "each refusal says what's wrong and where" {
+  at = point(1.5, 2.0)
+  expect "{SurfaceProblem.no_such_vertex(1, 9)}" == "triangle 1 names a missing vertex, 9"
+  expect "{SurfaceProblem.no_area(1)}" == "triangle 1 has no area, seen from above"
+  expect "{SurfaceProblem.overlap(1, 2)}" == "triangles 1 and 2 overlap, seen from above"
+  expect "{SurfaceProblem.two_heights(1, 2, at)}".ends_with("different heights at (1.5, 2)")
+  expect "{SurfaceProblem.out_of_range(3)}".starts_with("a coordinate of vertex 3 isn't a number")
+  expect "{PathProblem.out_of_range(3)}".starts_with("a coordinate of point 3 isn't a number")
+  expect "{PathProblem.no_length}" == "a path needs two different points"
+  expect "{PolygonProblem.out_of_range(1, 3)}".starts_with("a coordinate of point 3 in ring 1")
+  expect "{PolygonProblem.too_few_points(1)}" == "ring 1 needs three different points"
+  expect "{PolygonProblem.tangled(at)}".starts_with("near (1.5, 2), edges cross")
+  expect "{BadLimit {}}" == "a limit on slope has to be 0 or more"
+}
