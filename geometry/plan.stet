@@ -54,6 +54,12 @@ pub fn Segment.is_clear_of(self, other: Segment) -> Bool {
   @side_of(other.start) * @side_of(other.end) > 0 or other.side_of(@start) * other.side_of(@end) > 0
 }
 
+// Whether each segment passes from one side of the other to its other side.
+pub fn Segment.crosses(self, other: Segment) -> Bool {
+  @side_of(other.start) * @side_of(other.end) < 0
+    and other.side_of(@start) * other.side_of(@end) < 0
+}
+
 // The cross product of the two segments' directions.
 pub fn cross(a: Segment, b: Segment) -> Exact {
   left = change(a.start.x, a.end.x).times(change(b.start.y, b.end.y))

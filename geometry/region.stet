@@ -29,8 +29,14 @@ pub fn Region.new(rings: [List<Point>]) -> Region fails Tangled {
   var cut_edges = List<Segment>()
   for edges in ring_edges {
     for number, edge in edges {
+      // The windings alone would allow three edges to cross at one spot, which may not be a float.
+      touching = whole.edges_touching(edge)
+      if touching.first_where(other => other.crosses(edge)) is some(other) {
+        fail Tangled { near: Spot.crossing(edge, other).at }
+      }
+
       // An edge that only touches its two neighbors has the same windings as the one before it.
-      if number > 0 and whole.count_near(edge) == 3 {
+      if number > 0 and touching.size == 3 {
         cut_edges.push(edge)
         continue
       }
@@ -61,9 +67,9 @@ fn edges_of(ring: [Point], is_hole: Bool) -> List<Segment> {
   if (area.sign() < 0) == is_hole { edges } else { edges.reversed().map(edge => edge.reversed()) }
 }
 
-// Counts the edges that touch a segment.
-fn Region.count_near(self, line: Segment) -> Int {
-  @tree.search(bounds => bounds.meets(line)).count(edge => not @edges[edge].is_clear_of(line))
+fn Region.edges_touching(self, line: Segment) -> List<Segment> {
+  nearby = @tree.search(bounds => bounds.meets(line)).map(number => @edges[number])
+  nearby.filter(edge => not edge.is_clear_of(line))
 }
 
 // Cuts a segment wherever it meets an edge, and says what's on each side of each stroke.

@@ -47,3 +47,7 @@ test "a hole has to be inside the outline and outside the other holes" {
   hole = each("7,7 8,7 8,8", "5,1 7,1 7,2", "2,0 3,0 3,0.5", "2,2 3,2 2,3", "3,1.5 5.5,1 5.5,2")
   expect region([square, "1,1 5,1 1,5", hole]) fails Tangled { .. }
 }
+
+test "three edges that cross at one spot are refused, though every winding is 0 or 1" {
+  expect region(["-8,-8 16,-4 16,28 0,8 32,24 20,20"]) fails Tangled { .. }
+}
