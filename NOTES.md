@@ -11,3 +11,15 @@
 4. Missing ground is never given a height, and ground that's there is never reported as missing.
 5. I'm told of every stretch that's steeper than my limit, and of no other.
 6. A surface that has two heights at one position is refused.
+
+## Other rules
+- A shared edge goes to the triangle that was given first, whichever way it's followed. If its two sides are divided differently, the path stays on the triangle that it reached first until that one ends.
+- A triangle's edges count as ground. A shape that only touches ground at a point gets no piece there, and a polygon that only borders a triangle gets no patch.
+- A path that retraces itself gets pieces for each pass. A repeated point is skipped, and a path with no length is refused.
+- A path's gap never turns a corner, so a bare stretch over several segments is several gaps.
+- Distances are measured on the flat map, and go on across gaps. Climb and surface length leave gaps out.
+- A slope that equals the limit isn't steep. The comparison uses the reported `slope`, which is rounded.
+- A steep climb and the steep descent after it are one stretch.
+- A triangle's corner may lie on another's edge if it's exactly on it from above, and has the nearest F64 to that edge's height. A corner a hair inside is an overlap, and one a hair outside leaves a crack. Along such an edge, the two sides' heights may differ by that rounding, and pieces that meet share the first one's vertex.
+- A polygon's rings may touch at points. A spike, a ring with no area, and a hole that's outside the outline or inside another hole are refused.
+- A patch or a gap may have an extra vertex on a straight side, where something touches it.

@@ -18,8 +18,8 @@ pub fn DrapedPolygon.areas(self) -> Areas {
 
 pub fn Patch.plan_area(self) -> F64 { @area_vector().z.abs() }
 
-// This doesn't come from the slope, which in a sliver would magnify the plan area's rounding.
 pub fn Patch.surface_area(self) -> F64 {
+  // This doesn't come from the slope, which in a sliver would magnify the plan area's rounding.
   vector = @area_vector()
   vector.x.hypot(vector.y).hypot(vector.z)
 }
