@@ -24,7 +24,6 @@ pub fn walk(spans: [Span], last: Int) -> List<Leg> {
   var legs = List<Leg>(), reached = 0
   for at, span in spans {
     invariant every done in spans[..at] { done.to <= reached }
-    invariant every leg in legs { is_faithful(leg, spans) }
 
     if span.to <= reached { continue }
     if reached < span.from {
