@@ -2,10 +2,10 @@
 
 A Stet package that lays flat paths and polygons onto a triangulated height surface. It adds a vertex at every crease, and reports climb, slope, and true length and area. Where there's no ground it reports a gap, which has no heights.
 
-Add it to a program with `stet add PATH/TO/drape maps/drape`.
+Add it to a program with `stet add PATH/TO/drape local/drape`.
 
 ```stet
-import maps/drape { Polygon, Surface, point, point3 }
+import local/drape { Polygon, Surface, point, point3 }
 
 fn main() {
   // A ramp that rises 30 m in 40 m, made of two triangles.
