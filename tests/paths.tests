@@ -1,4 +1,4 @@
-import drape { Point3, Surface, point }
+import drape { Point3, Surface, point, point3 }
 import ./samples { broken_pyramid, points, pyramid, surface_of }
 
 fn shown(p: Point3) -> Text { "{p.x},{p.y},{p.z}" }
@@ -30,6 +30,30 @@ test "an edge that's divided on just one side also appears once" {
   expect draped(surface, "0,0 4,0") == ["0: 0,0,0 2,0,1", "1: 2,0,1 4,0,2"]
 }
 
+test "a shared edge goes to the first triangle, even if the index finds the other one first" {
+  // The strip is given from east to west, and has too many triangles for one leaf of the index.
+  vertices = List.filled_by(10, n => point3(F64(n / 2), F64(n % 2), 0.0))
+  var triangles = List<[Int; 3]>()
+  for n in [6, 4, 2, 0] { triangles.extend([[n, n + 2, n + 3], [n, n + 3, n + 1]]) }
+
+  strip = Surface(vertices, triangles)
+  expect draped(strip, "2,0 2,1") == ["3: 2,0,0 2,1,0"]
+  expect draped(strip, "2,1 2,0") == ["3: 2,1,0 2,0,0"]
+}
+
+test "pieces that meet share the first one's vertex, where an edge's sides differ by a rounding" {
+  (north, south) = ("0,0,0 3,0,1 0,3,0", "0,0,0 1,0,{1.0 / 3.0} 1,-3,0")
+  crossing = point(0.625, 0.0)
+  heights = [north, south].map(side => surface_of([side]).height_at(crossing))
+  expect heights[0] != heights[1]
+
+  // The edge is crossed either way, in the middle of a segment or between two.
+  route = points(each("0.625,1 0.625,-1", "0.625,1 0.625,0 0.625,-1"))
+  pieces = surface_of([north, south]).drape_path(each(route, route.reversed())).pieces()
+  expect pieces.size == 2 and pieces[0].end.plan() == crossing
+  expect pieces[0].end.z == heights[pieces[0].triangle] and pieces[1].start == pieces[0].end
+}
+
 test "the rim is ground, and what's past it is a gap" {
   expect draped(pyramid(), "9,0 -1,0") == ["gap: 9,0 8,0", "0: 8,0,0 0,0,0", "gap: 0,0 -1,0"]
   expect draped(pyramid(), "1,-5e-324 2,-5e-324").size == 1
@@ -51,6 +75,12 @@ test "pieces know their segment and distance, across repeated points and a turn 
   pieces = pyramid().drape_path(points("4,0 4,0 4,2 4,1")).pieces()
   expect pieces.map(p => (p.segment, p.start_distance, p.end_distance, p.slope))
     == [(1, 0.0, 2.0, 0.75), (2, 2.0, 3.0, -0.75)]
+}
+
+test "a bare stretch has a gap for each segment, which knows its number and distance" {
+  gaps = pyramid().drape_path(points("7,4 9,4 9,4 9,6 7,6")).gaps()
+  expect gaps.map(gap => (gap.segment, gap.start_distance, gap.end_distance))
+    == [(0, 1.0, 2.0), (2, 2.0, 4.0), (3, 4.0, 5.0)]
 }
 
 test "a path needs a length, and numbers for its points" {

@@ -46,6 +46,17 @@ pub fn any_position(edit rng: Rng) -> Vertex {
   Vertex { x: step * rng.between(-1, most), y: step * rng.between(-1, most), z: 0 }
 }
 
+// The points of a path that has some length. It may repeat a point, or go back to an earlier one.
+pub fn any_route(edit rng: Rng) -> List<Vertex> {
+  var route: List<Vertex> = [any_position(edit rng)]
+  size = rng.between(2, 6)
+  while route.size < size or route.all(v => v == route[0]) {
+    route.push(if rng.chance(0.2) { route[rng.below(route.size)] } else { any_position(edit rng) })
+  }
+
+  route
+}
+
 pub fn Vertex.scaled(self, unit: F64) -> Point { point(F64(@x) * unit, F64(@y) * unit) }
 
 pub fn World.surface(self, unit: F64) -> Surface {
