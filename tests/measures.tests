@@ -6,6 +6,16 @@ test "crossing a hill is longer than the map says" {
     == Totals { plan_length: 6.0, surface_length: 7.5, climb: 3.0, descent: 1.5, steepest: 0.75 }
 }
 
+test "climbs and descents add up, and the steepest piece needn't be first or last" {
+  expect pyramid().drape_path(points("2,3 2,4 7,4 3,4 3,5")).totals() == Totals {
+    plan_length: 11.0,
+    surface_length: 13.25,
+    climb: 3.75,
+    descent: 3.0,
+    steepest: 0.75,
+  }
+}
+
 test "a gap adds no climb and no surface length" {
   totals = broken_pyramid().drape_path(points("6,2 6,6 6,8")).totals()
   expect totals == Totals {
