@@ -14,6 +14,12 @@ test "holes are taken off patches and gaps" {
     == Areas { plan_area: 63.0, surface_area: 78.75, gap_area: 36.0 }
 }
 
+test "a face that tilts along both axes has its true area" {
+  surface = surface_of(["0,0,0 1,0,{each(4, -4)} 0,1,{each(8, -8)}"])
+  expect surface.drape_polygon(Polygon { outline: points("0,0 1,0 0,1") }).areas()
+    == Areas { plan_area: 0.5, surface_area: 4.5, gap_area: 0.0 }
+}
+
 test "a small plot far from the origin keeps its area" {
   surface = surface_of(["1e12,1e12,0 1000000000008,1e12,6 1e12,1000000000008,0"])
   plot = Polygon { outline: points("1e12,1e12 1000000000002,1e12 1e12,1000000000001") }
@@ -27,4 +33,11 @@ test "only patches over the limit are steep" {
   expect field.steeper_than(0.2).map(patch => patch.slope) == [0.25, 0.75]
   expect field.steeper_than(0.25).map(patch => patch.triangle) == [1]
   expect field.steeper_than(each(F64.nan(), -1.0)) fails BadLimit {}
+}
+
+test "a steep triangle in the middle of a field is reported, in its turn" {
+  surface = surface_of(["-2,1,0 2,1,2 -2,3,0", "4,4,0 8,4,3 4,8,0"])
+  field = surface.drape_polygon(Polygon { outline: points("0,0 9,0 9,9 0,9") })
+  expect field.steeper_than(0.25).map(patch => (patch.triangle, patch.slope))
+    == [(0, 0.5), (1, 0.75)]
 }

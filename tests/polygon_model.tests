@@ -104,6 +104,30 @@ fn check_vertices(world: World, draped: DrapedPolygon, unit: F64) {
   }
 }
 
+fn slope_of(corners: [Vertex; 3]) -> F64 {
+  [a, b, c] = corners
+  east = a.z * (b.y - c.y) + b.z * (c.y - a.y) + c.z * (a.y - b.y)
+  north = a.z * (c.x - b.x) + b.z * (a.x - c.x) + c.z * (b.x - a.x)
+  F64(east * east + north * north).sqrt() / F64(turn(a, b, c).abs())
+}
+
+fn check_measures(world: World, draped: DrapedPolygon) {
+  var plan_area = 0.0, surface_area = 0.0
+  for number, corners in world.triangles {
+    patches = draped.patches.filter(patch => patch.triangle == number)
+    slope = slope_of(corners)
+    flat = turned_area(flat_patches(draped, number))
+    tilted = flat * (1.0 + slope * slope).sqrt()
+    expect patches.all(patch => patch.slope.is_near(slope, 1e-12))
+    expect patches.sum(patch => patch.surface_area()).is_near(tilted, 1e-9)
+    plan_area += flat
+    surface_area += tilted
+  }
+
+  expect draped.areas().plan_area.is_near(plan_area, 1e-9)
+  expect draped.areas().surface_area.is_near(surface_area, 1e-9)
+}
+
 // Sorting by angle usually untangles the corners. Holes are kept if the package accepts them.
 fn any_polygon(edit rng: Rng, surface: Surface, unit: F64) -> Polygon {
   var polygon = Polygon { outline: any_ring(edit rng, rng.between(3, 12), unit) }
@@ -142,6 +166,8 @@ test "patches and gaps make up the polygon" (seed: Int, is_rounded: Bool) {
   check_areas(triangles, polygon, draped)
   check_cover(triangles, polygon, draped, unit)
   check_vertices(world, draped, unit)
+  check_measures(world, draped)
+  expect draped.patches.is_sorted_by(patch => patch.triangle)
 
   // Where nothing is a near miss, no sliver is reported.
   if is_rounded { return }
