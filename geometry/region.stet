@@ -27,7 +27,8 @@ pub fn Region.new(rings: [List<Point>]) -> Region fails Tangled {
 
   // Edges are cut where a corner touches them, so that rings only ever meet end to end.
   var cut_edges = List<Segment>()
-  for edges in ring_edges {
+  for ring, edges in ring_edges {
+    var touched = List<Segment>()
     for number, edge in edges {
       // The windings alone would allow three edges to cross at one spot, which may not be a float.
       touching = whole.edges_touching(edge)
@@ -41,14 +42,29 @@ pub fn Region.new(rings: [List<Point>]) -> Region fails Tangled {
         continue
       }
 
+      if touching.size > 3 { touched.push(edge) }
       for Flanks { stroke, left, right } in whole.flanks(edge) {
         if left != 1 or right != 0 { fail Tangled { near: stroke.from.at } }
         cut_edges.push(Segment { start: stroke.from.at, end: stroke.to.at })
       }
     }
+
+    if rings.size > 1 and not touched.is_empty() { check_alone(edges, touched, is_hole: ring > 0) }
   }
 
   if cut_edges.size == whole.edges.size { whole } else { region_of(cut_edges) }
+}
+
+// A ring that crosses itself at a corner has a lobe that turns the wrong way, which another ring
+// can hide in the total winding. Its own winding can only change on an edge that something touches.
+fn check_alone(edges: [Segment], touched: [Segment], is_hole: Bool) fails Tangled {
+  alone = region_of(edges)
+  expected = if is_hole { 0 } else { 1 }
+  for edge in touched {
+    for Flanks { stroke, left, .. } in alone.flanks(edge) {
+      if left != expected { fail Tangled { near: stroke.from.at } }
+    }
+  }
 }
 
 fn region_of(take edges: List<Segment>) -> Region {

@@ -51,3 +51,16 @@ test "a hole has to be inside the outline and outside the other holes" {
 test "three edges that cross at one spot are refused, though every winding is 0 or 1" {
   expect region(["-8,-8 16,-4 16,28 0,8 32,24 20,20"]) fails Tangled { .. }
 }
+
+test "a ring that crosses itself at a corner is refused, even where another ring hides that" {
+  // The hole's second lobe is outside the outline, or inside another hole.
+  expect region([square, "6,3 2,1 2,5 6,3 7,2 7,4"]) fails Tangled { .. }
+  expect region([square, "3,1 5.5,3 3,5", "3,3 1,1 1,5 3,3 4,2.5 4,3.5"]) fails Tangled { .. }
+
+  // The outline makes a second lap, inside a hole.
+  expect region(["{square} 0,0 2,1 1,2", "0,0 5,1 1,5"]) fails Tangled { .. }
+}
+
+test "a hole may touch itself on the outline" {
+  expect region([square, "6,3 4,1 4,2 6,3 4,4 4,5"]) succeeds
+}
