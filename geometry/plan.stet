@@ -60,6 +60,20 @@ pub fn Segment.crosses(self, other: Segment) -> Bool {
     and other.side_of(@start) * other.side_of(@end) < 0
 }
 
+// Returns the west end, or else the south end, of any length that two segments have in common.
+pub fn Segment.start_of_overlap(self, other: Segment) -> Point? {
+  (a, b) = (@eastward(), other.eastward())
+  if not is_before(a.start, b.end) or not is_before(b.start, a.end) { return none }
+  if a.side_of(b.start) != 0 or a.side_of(b.end) != 0 { return none }
+  if is_before(a.start, b.start) { b.start } else { a.start }
+}
+
+fn Segment.eastward(self) -> Segment {
+  if is_before(@start, @end) { self } else { @reversed() }
+}
+
+fn is_before(a: Point, b: Point) -> Bool { (a.x, a.y) < (b.x, b.y) }
+
 // The cross product of the two segments' directions.
 pub fn cross(a: Segment, b: Segment) -> Exact {
   left = change(a.start.x, a.end.x).times(change(b.start.y, b.end.y))

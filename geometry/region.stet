@@ -30,11 +30,8 @@ pub fn Region.new(rings: [List<Point>]) -> Region fails Tangled {
   for ring, edges in ring_edges {
     var touched = List<Segment>()
     for number, edge in edges {
-      // The windings alone would allow three edges to cross at one spot, which may not be a float.
       touching = whole.edges_touching(edge)
-      if touching.first_where(other => other.crosses(edge)) is some(other) {
-        fail Tangled { near: Spot.crossing(edge, other).at }
-      }
+      check_contacts(edge, touching)
 
       // An edge that only touches its two neighbors has the same windings as the one before it.
       if number > 0 and touching.size == 3 {
@@ -53,6 +50,17 @@ pub fn Region.new(rings: [List<Point>]) -> Region fails Tangled {
   }
 
   if cut_edges.size == whole.edges.size { whole } else { region_of(cut_edges) }
+}
+
+// The windings alone would allow three edges to cross at one spot, or to run along one line, since
+// two of them cancel out. `touching` has the edge itself too.
+fn check_contacts(edge: Segment, touching: [Segment]) fails Tangled {
+  itself = touching.find(edge)
+  for number, other in touching {
+    if number == itself { continue }
+    if other.crosses(edge) { fail Tangled { near: Spot.crossing(edge, other).at } }
+    if edge.start_of_overlap(other) is some(near) { fail Tangled { near } }
+  }
 }
 
 // A ring that crosses itself at a corner has a lobe that turns the wrong way, which another ring

@@ -64,3 +64,13 @@ test "a ring that crosses itself at a corner is refused, even where another ring
 test "a hole may touch itself on the outline" {
   expect region([square, "6,3 4,1 4,2 6,3 4,4 4,5"]) succeeds
 }
+
+test "a side that doubles back and goes on is refused, though every winding is 0 or 1" {
+  (outline, near) = each(("0,0 4,0 2,0 6,0 3,3", "2,0"), ("0,6 0,2 0,4 0,0 3,3", "0,2"))
+  _ = region([outline]) catch Tangled(tangled) {
+    expect tangled.near == ring(near)[0]
+    return
+  }
+
+  panic("it was accepted")
+}

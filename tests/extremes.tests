@@ -47,10 +47,14 @@ test "a wild path is still unbroken from its first point to its last" (seed: Int
 test "a wild polygon and its mirror image cover the same ground" (seed: Int) {
   var rng = random.new(seed), outline = List<Point>()
   for _ in 0..rng.between(3, 5) { outline.push(wild_point(edit rng)) }
-  field = broken_pyramid().drape_polygon(Polygon { outline }) catch _ { return }
+  image = Polygon { outline: outline.map(p => point(p.y, p.x)) }
+  field = broken_pyramid().drape_polygon(Polygon { outline }) catch _ {
+    expect broken_pyramid().drape_polygon(image) fails :tangled(_) | :too_few_points(_)
+    return
+  }
 
   // Swapping x and y moves the missing face, so only the south and west ones are compared.
-  mirrored = broken_pyramid().drape_polygon(Polygon { outline: outline.map(p => point(p.y, p.x)) })
+  mirrored = broken_pyramid().drape_polygon(image)
   south = field.patches.filter(patch => patch.triangle == 0).flat_map(patch => patch.outline)
   west = mirrored.patches.filter(patch => patch.triangle == 2).flat_map(patch => patch.outline)
   expect south.map(p => (p.x, p.y, p.z)).sorted() == west.map(p => (p.y, p.x, p.z)).sorted()

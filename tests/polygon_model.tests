@@ -3,6 +3,7 @@
 
 import drape { DrapedPolygon, Point, Polygon, Surface, point }
 import random { Rng }
+import ./ring_model { any_lobes, check_verdict }
 import ./worlds { Vertex, World, any_position, any_world, turn }
 
 fn side(a: Point, b: Point, p: Point) -> F64 {
@@ -128,20 +129,25 @@ fn check_measures(world: World, draped: DrapedPolygon) {
   expect draped.areas().surface_area.is_near(surface_area, 1e-9)
 }
 
-// Sorting by angle usually untangles the corners. Holes are kept if the package accepts them.
-fn any_polygon(edit rng: Rng, surface: Surface, unit: F64) -> Polygon {
-  var polygon = Polygon { outline: any_ring(edit rng, rng.between(3, 12), unit) }
+// Returns a polygon that the model says is valid. The package has to agree about each ring that's
+// tried on the way.
+fn any_polygon(edit rng: Rng, unit: F64) -> Polygon {
+  var polygon = Polygon { outline: [] }
+  while not check_verdict(polygon) {
+    polygon.outline = any_ring(edit rng, rng.between(3, 12), unit)
+  }
+
   for _ in 0..rng.below(2) * 12 {
     polygon.holes.push(any_ring(edit rng, 3, unit))
-    _ = surface.drape_polygon(polygon) catch _ {
-      _ = polygon.holes.pop()
-      continue
-    }
+    if not check_verdict(polygon) { _ = polygon.holes.pop() }
+    polygon.holes.push(any_lobes(edit rng, any_position(edit rng).scaled(unit), 4.0 * unit))
+    if not check_verdict(polygon) { _ = polygon.holes.pop() }
   }
 
   polygon
 }
 
+// Sorting by angle usually untangles the corners.
 fn any_ring(edit rng: Rng, size: Int, unit: F64) -> List<Point> {
   var corners = List<Vertex>()
   for _ in 0..size { corners.push(any_position(edit rng)) }
@@ -158,9 +164,8 @@ test "patches and gaps make up the polygon" (seed: Int, is_rounded: Bool) {
   var rng = random.new(seed)
   unit = if is_rounded { 0.1 } else { 1.0 }
   world = any_world(edit rng, halves: not is_rounded)
-  surface = world.surface(unit)
-  polygon = any_polygon(edit rng, surface, unit)
-  draped = surface.drape_polygon(polygon) catch _ { return }
+  polygon = any_polygon(edit rng, unit)
+  draped = world.surface(unit).drape_polygon(polygon)
 
   triangles = world.triangles.map(corners => corners.map(v => v.scaled(unit)))
   check_areas(triangles, polygon, draped)
@@ -173,6 +178,28 @@ test "patches and gaps make up the polygon" (seed: Int, is_rounded: Bool) {
   if is_rounded { return }
   expect draped.patches.all(patch => patch.plan_area() > 1e-9)
   expect draped.gaps.all(gap => gap.area() > 1e-9)
+}
+
+// A power of two changes no rounding, but a tiny one makes products underflow.
+test "a polygon has the same vertices at any scale" (seed: Int) {
+  var rng = random.new(seed)
+  world = any_world(edit rng)
+  polygon = any_polygon(edit rng, 1.0)
+  unit = 1.0.ldexp(if rng.chance(0.5) { -600 } else { 300 })
+  expect rings_at(world, polygon, unit) == rings_at(world, polygon, 1.0)
+}
+
+// Drapes the polygon at another scale, and returns each ring's vertices at the original one.
+fn rings_at(world: World, polygon: Polygon, unit: F64) -> List<List<(F64, F64, F64)>> {
+  draped = world.surface(unit).drape_polygon(Polygon {
+    outline: polygon.outline.map(p => point(p.x * unit, p.y * unit)),
+    holes: polygon.holes.map(hole => hole.map(p => point(p.x * unit, p.y * unit))),
+  })
+
+  lifted = draped.patches.flat_map(patch => [patch.outline] + patch.holes)
+  flat = draped.gaps.flat_map(gap => [gap.outline] + gap.holes)
+  rings = lifted + flat.map(ring => ring.map(p => p.at_height(0.0)))
+  rings.map(ring => ring.map(p => (p.x / unit, p.y / unit, p.z / unit)).sorted()).sorted()
 }
 
 test "a ring is accepted if no edges touch, and refused if two cross" (seed: Int) {

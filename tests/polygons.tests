@@ -59,6 +59,11 @@ test "a bad ring is refused by its number" {
   expect draped(pyramid(), ["0,0 6,6 6,0 0,6"]) fails :tangled(_)
 }
 
+test "a side that doubles back over itself is refused" {
+  found = "0,0 1.6,0 0.1,0 2.4,0 1.4,1.5 0,3.2 1,0.6 0.6,1.4"
+  expect draped(pyramid(), [each(found, "0,2 7,2 1,2 8,2 4,7")]) fails :tangled(_)
+}
+
 fn gaps(surface: Surface, rings: [Str]) -> List<Text> {
   draped(surface, rings).gaps.map(gap => {
     ([gap.outline] + gap.holes).map(ring => shown(ring.map(p => "{p.x},{p.y}"))).join(" - ")

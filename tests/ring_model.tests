@@ -112,3 +112,12 @@ test "rings that meet at their corners are accepted just if they mark out one ar
     if not check_verdict(polygon) { _ = polygon.holes.pop() }
   }
 }
+
+// Most of these double back, in one way or another.
+test "every ring of five corners on two short rows gets the right verdict" {
+  grid = points("0,0 1,0 2,0 3,0 0,1 1,1 2,1 3,1")
+  for n in 0..8.pow(4) {
+    outline = List.filled_by(5, corner => grid[n / 8.pow(corner) % 8])
+    _ = check_verdict(Polygon { outline })
+  }
+}
