@@ -55,8 +55,7 @@ pub fn Face.slope_along(self, line: Segment) -> F64 {
   normal = @normal()
   west = change(line.end.x, line.start.x)
   south = change(line.end.y, line.start.y)
-  run = Exact.of(line.start.distance_to(line.end))
-  normal.x.times(west).plus(normal.y.times(south)).over(normal.z.times(run))
+  normal.x.times(west).plus(normal.y.times(south)).over(normal.z.times(line.length()))
 }
 
 // Returns the rise over the run, straight uphill.

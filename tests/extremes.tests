@@ -2,7 +2,7 @@
 
 import drape { BadLimit, PathProblem, Point, Polygon, PolygonProblem, SurfaceProblem, point }
 import random { Rng }
-import ./samples { broken_pyramid }
+import ./samples { broken_pyramid, surface_of }
 
 // Mostly on the pyramid's lines or a hair off them, and sometimes vast.
 fn wild_point(edit rng: Rng) -> Point {
@@ -42,6 +42,12 @@ test "a wild path is still unbroken from its first point to its last" (seed: Int
   }
 
   expect reached == corners[3]
+}
+
+test "a step has the ground's slope, however short it is" {
+  step = each(5e-324, 1e-320, 1e-308, 0.25)
+  path = surface_of(["0,0,0 1,0,1 0,1,1"]).drape_path([point(0.0, 0.0), point(step, step)])
+  expect path.pieces()[0].slope.is_near(2.0.sqrt(), 1e-15)
 }
 
 test "a wild polygon and its mirror image cover the same ground" (seed: Int) {
