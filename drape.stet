@@ -6,7 +6,7 @@
 
 pub module
 
-part surface, paths, measures, polygons, areas
+part surface, paths, path_rules, measures, polygons, areas
 
 import vectors { Vec3, vec3 }
 import ./geometry/bounds { Bounds }

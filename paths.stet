@@ -36,12 +36,19 @@ PathProblem is Shown {
 // Lays the straight segments between the points on the ground, with a vertex at every edge that
 // they cross. For a closed boundary, repeat the first point at the end.
 pub fn Surface.drape_path(self, points: [Point]) -> DrapedPath fails PathProblem {
+  claim succeeds == (points.all(p => p.is_in_range()) and points.any(p => p != points[0]))
+
+  // The parts go from the first point to the last, by way of all the others, without a break.
+  claim if succeeds { traces(result.parts, points, points.size - 1) }
+
   if points.find_where(p => not p.is_in_range()) is some(number) {
     fail PathProblem.out_of_range(number)
   }
 
   var parts = List<Part>()
   for segment in 0..points.size - 1 {
+    invariant if points.is_empty() { parts.is_empty() } else { traces(parts, points, segment) }
+
     line = Segment { start: points[segment], end: points[segment + 1] }
     if line.start != line.end { @drape_segment(line, segment, edit parts) }
   }
@@ -51,13 +58,35 @@ pub fn Surface.drape_path(self, points: [Point]) -> DrapedPath fails PathProblem
 }
 
 fn Surface.drape_segment(self, line: Segment, segment: Int, edit parts: List<Part>) {
+  proved require line.start.is_in_range()
+  proved require if parts.last() is some(last) { last.end() == line.start }
+
+  spec first = old parts.size
+
+  claim parts.size > first and identical(parts[..first], old parts)
+  claim parts[first].start() == line.start and identical(parts[parts.size - 1].end(), line.end)
+  claim every i in first..parts.size { parts[i].segment() == segment }
+  claim every i in max(first, 1)..parts.size { are_joined(parts[i - 1], parts[i]) }
+  claim every i in first + 1..parts.size { identical(parts[i - 1].end(), parts[i].start()) }
+
   footings = @footings(line)
   stations = stations_of(line, footings)
   offset = parts.last()?.end_distance() else 0.0
-  for leg in legs_over(stations, footings) {
+  legs = legs_over(stations, footings)
+  for done, leg in legs {
+    invariant parts.size == first + done and identical(parts[..first], old parts)
+    invariant if done > 0 {
+      parts[first].start() == line.start
+        and identical(parts[parts.size - 1].end(), stations.spots[legs[done - 1].to].at)
+    }
+
+    invariant every i in first..parts.size { parts[i].segment() == segment }
+    invariant every i in max(first, 1)..parts.size { are_joined(parts[i - 1], parts[i]) }
+    invariant every i in first + 1..parts.size { identical(parts[i - 1].end(), parts[i].start()) }
+
     from = stations.spots[leg.from]
     to = stations.spots[leg.to]
-    start_distance = offset + line.start.distance_to(from.at)
+    start_distance = parts.last()?.end_distance() else 0.0
     end_distance = offset + line.start.distance_to(to.at)
     triangle = leg.triangle else {
       parts.push(:gap(Gap { segment, start: from.at, end: to.at, start_distance, end_distance }))

@@ -101,19 +101,24 @@ fn has_same_ends(a: Segment, b: Segment) -> Bool { a == b or a == b.reversed() }
 // end. Numbering them lets the rest of the work be done on whole numbers.
 pub type Stations { line: Segment, pub readonly spots: List<Spot> }
 
-// The spots have to lie on the segment.
+// The segment's ends have to differ, and the spots have to lie on it.
 pub fn Stations.new(line: Segment, take spots: List<Spot>) -> Stations {
-  var all = take spots
-  all.push(Spot.of(line.start))
-  all.push(Spot.of(line.end))
-  all.sort_with((a, b) => a.order_along(b, line) < 0)
+  claim result.spots.size >= 2
+  claim identical(result.spots[0].at, line.start)
+  claim identical(result.spots[result.last()].at, line.end)
 
+  var in_order = take spots
+  in_order.sort_with((a, b) => a.order_along(b, line) < 0)
+
+  end = Spot.of(line.end)
   var distinct = List<Spot>()
-  for spot in all {
+  distinct.push(Spot.of(line.start))
+  for spot in in_order {
     if distinct.last() is some(last) and last.order(spot) == 0 { continue }
-    distinct.push(spot)
+    if spot.order(end) != 0 { distinct.push(spot) }
   }
 
+  distinct.push(end)
   Stations { line, spots: distinct }
 }
 

@@ -17,6 +17,7 @@ pub fn walk(spans: [Span], last: Int) -> List<Leg> {
   // The legs make up the whole segment, and no part of it twice.
   claim result.size > 0 and result[0].from == 0 and result[result.size - 1].to == last
   claim is_chain(result)
+  claim every leg in result { 0 <= leg.from and leg.to <= last }
 
   // No ground is invented, and none is overlooked.
   claim every leg in result { is_faithful(leg, spans) }
