@@ -1,4 +1,5 @@
-// The words that `drape_path`'s claims use.
+// The words that `drape_path`'s claims use. They take the geometry as given: which triangles a
+// segment touches, the order of its stations, and a face's heights and slopes. That's only tested.
 
 part of drape
 
@@ -42,6 +43,81 @@ spec fn stands_still(points: [Point], from: Int, to: Int) -> Bool {
   0 <= from <= to < points.size and every i in from..=to { points[i] == points[from] }
 }
 
+// Whether each part is true to the ground along the segment that it names.
+spec fn Surface.bears_out(self, parts: [Part], points: [Point]) -> Bool {
+  every i, part in parts {
+    points.get(part.segment()) is some(start)
+      and points.get(part.segment() + 1) is some(end)
+      and @carries(part, Segment { start, end }, follows_piece(parts, i))
+  }
+}
+
+spec fn follows_piece(parts: [Part], number: Int) -> Bool {
+  parts.get(number - 1) is some(:piece(_))
+}
+
+// Whether a part is a leg between two of its segment's stations, and is true to the ground there.
+spec fn Surface.carries(self, part: Part, line: Segment, shares_start: Bool) -> Bool {
+  opaque
+  if not (stations_of(line, @footings(line)) returns _) { return false }
+  footings = @footings(line)
+  stations = stations_of(line, footings)
+  if not (legs_over(stations, footings) returns _) { return false }
+  any leg in legs_over(stations, footings) {
+    is_grounded(leg, stations, footings)
+      and part.is_made_from(leg, stations.spots, @faces, line, shares_start)
+  }
+}
+
+// A leg goes forward, and lies wholly on the triangle that it names, or else on none at all.
+spec fn is_grounded(leg: Leg, stations: Stations, footings: [Footing]) -> Bool {
+  opaque
+  if not 0 <= leg.from < leg.to <= stations.last() { return false }
+  if leg.triangle is none {
+    return every footing in footings {
+      footing.span(stations) returns _
+        and min(footing.span(stations).to, leg.to) <= max(footing.span(stations).from, leg.from)
+    }
+  }
+
+  any footing in footings {
+    footing.span(stations) returns _
+      and footing.triangle == leg.triangle
+      and footing.span(stations).from <= leg.from
+      and leg.to <= footing.span(stations).to
+  }
+}
+
+// Whether a part has a leg's ends, and the heights and the slope of any triangle that the leg is
+// on.
+spec fn Part.is_made_from(
+  self,
+  leg: Leg,
+  spots: [Spot],
+  faces: [Face],
+  line: Segment,
+  shares_start: Bool,
+) -> Bool {
+  opaque
+  from = spots.get(leg.from) else return false
+  to = spots.get(leg.to) else return false
+  if not is_same(@start(), from.at) or not is_same(@end(), to.at) { return false }
+  :piece(piece) = self else return leg.triangle is none
+  face = faces.get(piece.triangle) else return false
+  piece.triangle == leg.triangle
+    and (shares_start or is_lifted(piece.start, face, from))
+    and is_lifted(piece.end, face, to)
+    and face.slope_along(line) returns _
+    and identical(piece.slope, face.slope_along(line))
+}
+
+spec fn is_lifted(vertex: Point3, face: Face, spot: Spot) -> Bool {
+  face.lift(spot) returns _ and identical(vertex, face.lift(spot))
+}
+
+// A repeated point may have -0 for 0, and the prover can't tell that a crossing is never NaN.
+spec fn is_same(a: Point, b: Point) -> Bool { a == b or identical(a, b) }
+
 spec fn Part.segment(self) -> Int {
   match self {
     :piece(piece) => piece.segment
@@ -61,4 +137,19 @@ spec fn Part.end(self) -> Point {
     :piece(piece) => piece.end.plan()
     :gap(gap) => gap.end
   }
+}
+
+// Tells the prover which leg `carries` should pick.
+proof fn leg_is_carried(surface: Surface, part: Part, line: Segment, leg: Int, shares_start: Bool) {
+  spec footings = surface.footings(line)
+  spec stations = stations_of(line, footings)
+  spec legs = legs_over(stations, footings)
+
+  require legs_over(stations, footings) returns _, 0 <= leg < legs.size
+  require part.is_made_from(legs[leg], stations.spots, surface.faces, line, shares_start)
+
+  claim surface.carries(part, line, shares_start)
+
+  prove is_grounded(legs[leg], stations, footings)
+  unfold surface.carries(part, line, shares_start)
 }

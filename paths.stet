@@ -41,6 +41,9 @@ pub fn Surface.drape_path(self, points: [Point]) -> DrapedPath fails PathProblem
   // The parts go from the first point to the last, by way of all the others, without a break.
   claim if succeeds { traces(result.parts, points, points.size - 1) }
 
+  // Each piece is on the triangle that it names, and no gap is on a triangle that was found.
+  claim if succeeds { @bears_out(result.parts, points) }
+
   if points.find_where(p => not p.is_in_range()) is some(number) {
     fail PathProblem.out_of_range(number)
   }
@@ -48,6 +51,7 @@ pub fn Surface.drape_path(self, points: [Point]) -> DrapedPath fails PathProblem
   var parts = List<Part>()
   for segment in 0..points.size - 1 {
     invariant if points.is_empty() { parts.is_empty() } else { traces(parts, points, segment) }
+    invariant @bears_out(parts, points)
 
     line = Segment { start: points[segment], end: points[segment + 1] }
     if line.start != line.end { @drape_segment(line, segment, edit parts) }
@@ -66,6 +70,7 @@ fn Surface.drape_segment(self, line: Segment, segment: Int, edit parts: List<Par
   claim parts.size > first and identical(parts[..first], old parts)
   claim parts[first].start() == line.start and identical(parts[parts.size - 1].end(), line.end)
   claim every i in first..parts.size { parts[i].segment() == segment }
+  claim every i in first..parts.size { @carries(parts[i], line, follows_piece(parts, i)) }
   claim every i in max(first, 1)..parts.size { are_joined(parts[i - 1], parts[i]) }
   claim every i in first + 1..parts.size { identical(parts[i - 1].end(), parts[i].start()) }
 
@@ -81,6 +86,10 @@ fn Surface.drape_segment(self, line: Segment, segment: Int, edit parts: List<Par
     }
 
     invariant every i in first..parts.size { parts[i].segment() == segment }
+    invariant every i in first..parts.size {
+      parts[i].is_made_from(legs[i - first], stations.spots, @faces, line, follows_piece(parts, i))
+    }
+
     invariant every i in max(first, 1)..parts.size { are_joined(parts[i - 1], parts[i]) }
     invariant every i in first + 1..parts.size { identical(parts[i - 1].end(), parts[i].start()) }
 
@@ -100,6 +109,10 @@ fn Surface.drape_segment(self, line: Segment, segment: Int, edit parts: List<Par
     slope = face.slope_along(line)
     parts.push(:piece(Piece { triangle, segment, start, end, start_distance, end_distance, slope }))
   }
+
+  prove every i in first..parts.size { @carries(parts[i], line, follows_piece(parts, i)) } by {
+    leg_is_carried(self, parts[i], line, i - first, follows_piece(parts, i))
+  }
 }
 
 fn stations_of(line: Segment, footings: [Footing]) -> Stations {
@@ -108,15 +121,19 @@ fn stations_of(line: Segment, footings: [Footing]) -> Stations {
   Stations(line, spots)
 }
 
+fn Footing.span(self, stations: Stations) -> Span {
+  from = stations.number_of(@contact.from)
+  Span { from, to: stations.number_of(@contact.to), triangle: @triangle }
+}
+
 // The sort is stable, so a shared edge goes to the triangle that was given first.
 fn legs_over(stations: Stations, footings: [Footing]) -> List<Leg> {
-  var spans = List<Span>()
-  for footing in footings {
-    from = stations.number_of(footing.contact.from)
-    to = stations.number_of(footing.contact.to)
-    if from < to { spans.push(Span { from, to, triangle: footing.triangle }) }
-  }
+  claim result.size > 0 and result[0].from == 0 and result[result.size - 1].to == stations.last()
+  claim every i in 1..result.size { result[i - 1].to == result[i].from }
+  claim every leg in result { is_grounded(leg, stations, footings) }
 
+  var spans = footings.map(footing => footing.span(stations))
+  spans.retain(span => span.from < span.to)
   spans.sort_by(span => span.from)
   walk(spans, stations.last())
 }

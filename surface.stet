@@ -73,6 +73,13 @@ data Footing { triangle: Int, contact: Contact }
 
 // Returns every triangle that a segment touches, in the order that they were given.
 fn Surface.footings(self, line: Segment) -> List<Footing> {
+  claim result.is_sorted_by(footing => footing.triangle)
+  claim every footing in result {
+    0 <= footing.triangle < @faces.size
+      and @faces[footing.triangle].contact(line) is some(contact)
+      and identical(contact, footing.contact)
+  }
+
   nearby = @face_tree.search(bounds => bounds.meets(line)).sorted()
   nearby.filter_map(triangle => Footing { triangle, contact: try @faces[triangle].contact(line) })
 }
