@@ -34,6 +34,11 @@ PolygonProblem is Shown {
 // The rings may turn either way, and may touch at single points. They may not cross or run along
 // each other or themselves, since it would then be a guess which area was meant.
 pub fn Surface.drape_polygon(self, polygon: Polygon) -> DrapedPolygon fails PolygonProblem {
+  claim if succeeds { result.patches.is_sorted_by(patch => patch.triangle) }
+  claim if succeeds {
+    every patch in result.patches { @gives_heights_to(patch) }
+  }
+
   region = region_of(polygon)
 
   // Each part of the polygon's edges goes to the triangle on its inner side, or else to the gaps.
@@ -49,6 +54,24 @@ pub fn Surface.drape_polygon(self, polygon: Polygon) -> DrapedPolygon fails Poly
   }
 
   DrapedPolygon { patches: @patches_in(region, cuts), gaps: @gaps_in(region, bare) }
+}
+
+// A patch names a real triangle, and has that triangle's slope, and its height at every vertex.
+spec fn Surface.gives_heights_to(self, patch: Patch) -> Bool {
+  opaque
+  face = @faces.get(patch.triangle) else return false
+  face.steepest_slope() returns _
+    and identical(patch.slope, face.steepest_slope())
+    and is_in_plane(patch.outline, face)
+    and every hole in patch.holes { is_in_plane(hole, face) }
+}
+
+spec fn is_in_plane(ring: [Point3], face: Face) -> Bool {
+  opaque
+  every vertex in ring {
+    (any corner in face.corners { identical(vertex, corner) })
+      or any spot: Spot { is_lifted(vertex, face, spot) }
+  }
 }
 
 fn region_of(polygon: Polygon) -> Region fails PolygonProblem {
@@ -67,6 +90,9 @@ fn region_of(polygon: Polygon) -> Region fails PolygonProblem {
 }
 
 fn Surface.patches_in(self, region: Region, cuts: Map<Int, List<Stroke>>) -> List<Patch> {
+  claim result.is_sorted_by(patch => patch.triangle)
+  claim every patch in result { @gives_heights_to(patch) }
+
   sifted = @face_tree.sift(bounds => region.place_of(bounds))
   var patches = sifted.inside.map(triangle => @whole_patch(triangle))
   for triangle in sifted.border {
@@ -83,6 +109,8 @@ fn Surface.patches_in(self, region: Region, cuts: Map<Int, List<Stroke>>) -> Lis
 }
 
 fn Surface.whole_patch(self, triangle: Int) -> Patch {
+  claim @gives_heights_to(result)
+
   face = @faces[triangle]
   Patch { triangle, outline: face.corners.list(), holes: [], slope: face.steepest_slope() }
 }
@@ -95,17 +123,28 @@ fn Surface.cut_patches(
   take cuts: List<Stroke>,
   region: Region,
 ) -> List<Patch> {
+  claim every patch in result { @gives_heights_to(patch) }
+
   face = @faces[triangle]
   var strokes = take cuts
   for number in 0..3 { strokes.append(region.strokes_within(face.edge(number))) }
 
   slope = face.steepest_slope()
-  shapes_of(strokes).map(shape => Patch {
-    triangle,
-    outline: shape.outline.map(spot => face.lift(spot)),
-    holes: shape.holes.map(hole => hole.map(spot => face.lift(spot))),
-    slope,
-  })
+  var patches = List<Patch>()
+  for shape in shapes_of(strokes) {
+    invariant every patch in patches { @gives_heights_to(patch) }
+
+    holes = shape.holes.map(hole => lift_ring(hole, face))
+    patches.push(Patch { triangle, outline: lift_ring(shape.outline, face), holes, slope })
+  }
+
+  patches
+}
+
+fn lift_ring(ring: [Spot], face: Face) -> List<Point3> {
+  claim is_in_plane(result, face)
+
+  ring.map(spot => face.lift(spot))
 }
 
 // A gap is bounded by the polygon's edges off the ground, and the ground's rim in the polygon.
