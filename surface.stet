@@ -38,8 +38,19 @@ SurfaceProblem is Shown {
 // triangle uses is ignored, so it may hold a NaN or another mark for missing data. Triangles that
 // touch needn't share their vertices, but have to agree on the height there.
 pub fn Surface.new(vertices: [Point3], triangles: [[Int; 3]]) -> Surface fails SurfaceProblem {
+  // A piece or a patch names a face, so each face has to be the caller's triangle of that number.
+  claim if succeeds {
+    result.faces.size == triangles.size
+      and every i, face in result.faces { has_corners(face, triangles[i], vertices) }
+  }
+
+  claim if succeeds { corners_agree(result.faces) }
+
   var faces = List<Face>()
   for triangle, corners in triangles {
+    invariant faces.size == triangle
+    invariant every i, face in faces { has_corners(face, triangles[i], vertices) }
+
     for vertex in corners {
       corner = vertices.get(vertex) else fail SurfaceProblem.no_such_vertex(triangle, vertex)
       if not corner.is_in_range() { fail SurfaceProblem.out_of_range(vertex) }
@@ -60,8 +71,35 @@ pub fn Surface.new(vertices: [Point3], triangles: [[Int; 3]]) -> Surface fails S
   surface
 }
 
+spec fn has_corners(face: Face, corners: [Int; 3], vertices: [Point3]) -> Bool {
+  a = vertices.get(corners[0]) else return false
+  b = vertices.get(corners[1]) else return false
+  c = vertices.get(corners[2]) else return false
+  identical(face.corners, [a, b, c]) or identical(face.corners, [a, c, b])
+}
+
+// Corners that are at one position have one height.
+spec fn corners_agree(faces: [Face]) -> Bool {
+  every one in faces {
+    every other in faces {
+      every a in one.corners {
+        every b in other.corners {
+          if a.x == b.x and a.y == b.y { a.z == b.z }
+        }
+      }
+    }
+  }
+}
+
 // Returns none where there's no ground. A triangle's edges and corners count as ground.
 pub fn Surface.height_at(self, position: Point) -> F64? {
+  // A height is never invented.
+  claim if result is some(height) {
+    any face in @faces {
+      face.covers(position) and identical(height, face.height_at(Spot.of(position)))
+    }
+  }
+
   if not position.is_in_range() { return none }
   nearby = @face_tree.search(bounds => bounds.overlaps(Bounds.at(position)))
   triangle = try nearby.filter(triangle => @faces[triangle].covers(position)).min()
@@ -94,6 +132,8 @@ data Corner { number: Int, triangle: Int, z: F64 }
 data EdgeUse { key: Int, triangle: Int, number: u8, is_rising: Bool }
 
 fn open_edges(faces: [Face]) -> List<OpenEdge> fails SurfaceProblem {
+  claim if succeeds { corners_agree(faces) }
+
   var edge_uses = list_edge_uses(faces), open = List<OpenEdge>()
   edge_uses.sort_by_int(use => use.key)
   for group in edge_uses.chunks_by(use => use.key) {
@@ -108,14 +148,24 @@ fn open_edges(faces: [Face]) -> List<OpenEdge> fails SurfaceProblem {
 
 // Matches corners by their positions, and fails if two at one position have different heights.
 fn list_edge_uses(faces: [Face]) -> List<EdgeUse> fails SurfaceProblem {
+  claim if succeeds { corners_agree(faces) }
+
   var corners = Map<(u64, u64), Corner>(), edge_uses = List<EdgeUse>()
   for triangle, face in faces {
+    invariant every t in 0..triangle {
+      every c in 0..3 { is_listed(faces[t].corners[c], corners) }
+    }
+
     var numbers = [0, 0, 0]
     for i, vertex in face.corners {
-      // Adding zero turns -0 into 0, so that they have the same bits.
-      position = ((vertex.x + 0.0).bits(), (vertex.y + 0.0).bits())
+      invariant every t in 0..triangle {
+        every c in 0..3 { is_listed(faces[t].corners[c], corners) }
+      }
+
+      invariant every c in 0..i { is_listed(face.corners[c], corners) }
+
       if_new = Corner { number: corners.size, triangle, z: vertex.z }
-      corner = corners.get_or_insert(position, if_new)
+      corner = corners.get_or_insert(position_key(vertex), if_new)
       if corner.z != vertex.z {
         fail SurfaceProblem.two_heights(corner.triangle, triangle, vertex.plan())
       }
@@ -131,6 +181,25 @@ fn list_edge_uses(faces: [Face]) -> List<EdgeUse> fails SurfaceProblem {
   }
 
   edge_uses
+}
+
+// Adding zero turns -0 into 0, so that they have the same bits.
+fn position_key(vertex: Point3) -> (u64, u64) { ((vertex.x + 0.0).bits(), (vertex.y + 0.0).bits()) }
+
+spec fn is_listed(vertex: Point3, corners: Map<(u64, u64), Corner>) -> Bool {
+  corners.get(position_key(vertex)) is some(corner) and corner.z == vertex.z
+}
+
+proof fn listed_corners_agree(a: Point3, b: Point3, corners: Map<(u64, u64), Corner>) {
+  about is_listed(a, corners), is_listed(b, corners)
+
+  require is_listed(a, corners), is_listed(b, corners), a.x == b.x, a.y == b.y
+
+  claim a.z == b.z
+
+  prove identical(a.x + 0.0, b.x + 0.0)
+  prove identical(a.y + 0.0, b.y + 0.0)
+  prove position_key(a) == position_key(b)
 }
 
 // Only open edges need this check. Crossing a shared edge leaves one triangle and enters another,
