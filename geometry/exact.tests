@@ -16,3 +16,7 @@ test "one operation rounds as the processor's does" (a: F64, b: F64) {
 test "a quotient that's too large is an infinity with its sign" {
   expect Exact.of(-1e300).over(Exact.of(1e-300)) == -F64.infinity()
 }
+
+test "a quotient of zero has no minus sign" {
+  expect Exact.of(each(0.0, 1e-300)).over(Exact.of(-1e300)).bits() == 0
+}

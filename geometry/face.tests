@@ -24,6 +24,7 @@ test clipped {
   9, 0, 2, 0   => "6,0 2,0 right"
   -1, 1, 1, -1 => "0,0 0,0 left"
   -3, 2, 0, 2  => "0,2 0,2 left"
+  0, 2, -3, 2  => "0,2 0,2 left"
   -3, 2, -1, 2 => "misses"
   7, 0, 9, 0   => "misses"
   -1, 7, 9, 7  => "misses"

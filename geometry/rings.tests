@@ -55,3 +55,67 @@ test "the innermost outline is chosen even if it's found first" {
 
   expect owner_of(rings[2], each([0, 1], [1, 0]), rings) == 1
 }
+
+const side = 9
+
+// Square bands around the middle of a grid, with some cells changed. Rings then nest and touch.
+fn any_cells(seed: Int) -> List<Point> {
+  var rng = random.new(seed), cells = List<Point>()
+  noise = 0.3 * rng.float()
+  for x in 0..side {
+    for y in 0..side {
+      is_in_band = max((x - 4).abs(), (y - 4).abs()) is 1 | 2 | 4
+      if is_in_band != rng.chance(noise) { cells.push(middle_of(x, y)) }
+    }
+  }
+
+  cells
+}
+
+fn middle_of(x: Int, y: Int) -> Point { Point { x: F64(x), y: F64(y) } }
+
+fn strokes_around(cells: [Point]) -> List<Stroke> {
+  var strokes = List<Stroke>()
+  for Point { x, y } in cells {
+    for (east, north) in [(1.0, 0.0), (0.0, 1.0), (-1.0, 0.0), (0.0, -1.0)] {
+      if cells.has(Point { x: x + east, y: y + north }) { continue }
+      start = Point { x: x + (east + north) / 2.0, y: y + (north - east) / 2.0 }
+      strokes.push(stroke(start, Point { x: start.x - north, y: start.y + east }))
+    }
+  }
+
+  strokes
+}
+
+// Counts the sides that are due west of a cell's middle.
+fn is_in(ring: [Spot], cell: Point) -> Bool {
+  var is_inside = false
+  for i, spot in ring {
+    next = ring[(i + 1) % ring.size]
+    if spot.at.x < cell.x and spot.at.y + next.at.y == 2.0 * cell.y { is_inside = not is_inside }
+  }
+
+  is_inside
+}
+
+test "the shapes around some cells cover each of them once, and no others" (seed: Int) {
+  cells = any_cells(seed)
+  shapes = shapes_of(strokes_around(cells))
+  for n in 0..side * side {
+    cell = middle_of(n / side, n % side)
+    count = shapes.count(s => is_in(s.outline, cell) and not s.holes.any(h => is_in(h, cell)))
+    expect count == cells.count(other => other == cell)
+  }
+}
+
+test "a ring encloses a stroke just if it goes around the cell on the stroke's left" (seed: Int) {
+  rings = trace_rings(strokes_around(any_cells(seed)))
+  for probe in rings.flatten() {
+    Segment { start, end } = probe.line
+    x = (start.x + end.x + start.y - end.y) / 2.0
+    y = (start.y + end.y + end.x - start.x) / 2.0
+    for ring in rings {
+      expect encloses(ring, probe) == is_in(spots_of(ring), Point { x, y })
+    }
+  }
+}

@@ -30,6 +30,14 @@ test "spots that round to the same floats are still told apart" {
   expect third.side_of(segment(third.at.x, 0.0, third.at.x, 1.0)) == -1
 }
 
+test "a crossing is on the correct side of any line" {
+  // This is at (1/3, 0).
+  third = Spot.crossing(each(axis, axis.reversed()), through_third)
+  (ax, ay, bx, by_) = (each(-1..=1), each(-1..=1), each(-1..=2), each(-1..=2))
+  expected = ((bx - ax) * -3 * ay - (by_ - ay) * (1 - 3 * ax)).sign()
+  expect third.side_of(segment(F64(ax), F64(ay), F64(bx), F64(by_))) == expected
+}
+
 test "stations run from start to end, with no repeats" {
   third = Spot.crossing(axis, through_third)
   half = Spot.of(Point { x: 0.5, y: 0.0 })

@@ -30,7 +30,7 @@ test "a small plot far from the origin keeps its area" {
 test "only patches over the limit are steep" {
   surface = surface_of(["0,0,0 4,0,0 0,4,1", "0,0,0 4,0,0 0,-4,3"])
   field = surface.drape_polygon(Polygon { outline: points("0,-1 1,0 0,1") })
-  expect field.steeper_than(0.2).map(patch => patch.slope) == [0.25, 0.75]
+  expect field.steeper_than(each(0.0, 0.2)).map(patch => patch.slope) == [0.25, 0.75]
   expect field.steeper_than(0.25).map(patch => patch.triangle) == [1]
   expect field.steeper_than(each(F64.nan(), -1.0)) fails BadLimit {}
 }

@@ -46,7 +46,9 @@ test "a wild path is still unbroken from its first point to its last" (seed: Int
 
 test "a step has the ground's slope, however short it is" {
   step = each(5e-324, 1e-320, 1e-308, 0.25)
-  path = surface_of(["0,0,0 1,0,1 0,1,1"]).drape_path([point(0.0, 0.0), point(step, step)])
+  start = each(point(0.0, 0.0), point(step, 3.0 * step))
+  path =
+    surface_of(["0,0,0 2,0,2 0,2,2"]).drape_path([start, point(start.x + step, start.y + step)])
   expect path.pieces()[0].slope.is_near(2.0.sqrt(), 1e-15)
 }
 

@@ -45,7 +45,7 @@ test "pieces that meet share the first one's vertex, where an edge's sides diffe
   (north, south) = ("0,0,0 3,0,1 0,3,0", "0,0,0 1,0,{1.0 / 3.0} 1,-3,0")
   crossing = point(0.625, 0.0)
   heights = [north, south].map(side => surface_of([side]).height_at(crossing))
-  expect heights[0] != heights[1]
+  expect heights[0] != heights[1] and surface_of([north, south]).height_at(crossing) == heights[0]
 
   // The edge is crossed either way, in the middle of a segment or between two.
   route = points(each("0.625,1 0.625,-1", "0.625,1 0.625,0 0.625,-1"))
