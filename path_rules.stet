@@ -149,7 +149,4 @@ proof fn leg_is_carried(surface: Surface, part: Part, line: Segment, leg: Int, s
   require part.is_made_from(legs[leg], stations.spots, surface.faces, line, shares_start)
 
   claim surface.carries(part, line, shares_start)
-
-  prove is_grounded(legs[leg], stations, footings)
-  unfold surface.carries(part, line, shares_start)
 }

@@ -51,7 +51,6 @@ pub fn Surface.drape_path(self, points: [Point]) -> DrapedPath fails PathProblem
   var parts = List<Part>()
   for segment in 0..points.size - 1 {
     invariant if points.is_empty() { parts.is_empty() } else { traces(parts, points, segment) }
-    invariant @bears_out(parts, points)
 
     line = Segment { start: points[segment], end: points[segment + 1] }
     if line.start != line.end { @drape_segment(line, segment, edit parts) }

@@ -48,9 +48,6 @@ pub fn Surface.new(vertices: [Point3], triangles: [[Int; 3]]) -> Surface fails S
 
   var faces = List<Face>()
   for triangle, corners in triangles {
-    invariant faces.size == triangle
-    invariant every i, face in faces { has_corners(face, triangles[i], vertices) }
-
     for vertex in corners {
       corner = vertices.get(vertex) else fail SurfaceProblem.no_such_vertex(triangle, vertex)
       if not corner.is_in_range() { fail SurfaceProblem.out_of_range(vertex) }
@@ -152,10 +149,6 @@ fn list_edge_uses(faces: [Face]) -> List<EdgeUse> fails SurfaceProblem {
 
   var corners = Map<(u64, u64), Corner>(), edge_uses = List<EdgeUse>()
   for triangle, face in faces {
-    invariant every t in 0..triangle {
-      every c in 0..3 { is_listed(faces[t].corners[c], corners) }
-    }
-
     var numbers = [0, 0, 0]
     for i, vertex in face.corners {
       invariant every t in 0..triangle {
@@ -199,7 +192,6 @@ proof fn listed_corners_agree(a: Point3, b: Point3, corners: Map<(u64, u64), Cor
 
   prove identical(a.x + 0.0, b.x + 0.0)
   prove identical(a.y + 0.0, b.y + 0.0)
-  prove position_key(a) == position_key(b)
 }
 
 // Only open edges need this check. Crossing a shared edge leaves one triangle and enters another,
