@@ -56,16 +56,27 @@ There's no tolerance to set. Which triangle a stretch is on is decided exactly, 
 - A crack in the surface is a gap, however thin it is.
 
 ## What's proved, and what's tested
-Proved, for calls that return:
-- Given where each triangle's ground starts and ends along a segment, the walk's steps make up that segment exactly, in order, and with no part twice, even on a shared edge. Each step is within the triangle that it names, and a gap has no ground under any of it. Finding where the ground starts and ends, and turning steps into coordinates, are only tested.
-- A path's steep stretches hold every piece whose slope is over the limit and nothing else, and no two overlap or could be joined. A polygon's steep patches are just those whose slope is over the limit. A limit is refused only if it's negative or NaN. The slopes themselves, and a stretch's distances and totals, are only tested.
+The proofs are about calls that return. None of them covers the geometry: the exact arithmetic, which side of a line a point is on, the order of crossings, the search for nearby triangles, or how a height or a slope is worked out.
 
-Everything else is tested:
-- Paths' vertices are compared, to the last bit, with a model in whole-number fractions, on random terrain with holes.
-- Polygons are compared with plain geometry, by the area on each triangle and by what covers sample points.
-- Refusals, totals and profiles have examples, and overlaps and crossed rings have random tests too.
+| Call | Proved | Only tested |
+|-|-|-|
+| `Surface` | If it's accepted, it has just your triangles, by your numbers, and corners at one position have one height. | Refusing overlaps, and a wrong height in the middle of an edge. Accepting a sound surface. |
+| `height_at` | A height is that of a triangle which was found to cover the position. | That ground is never missed. |
+| `drape_path`, from above | The parts run from the first point to the last, through all the others in order, with no break. Each names its segment, and starts at the distance where the one before it ended. Pieces that meet share a vertex. A path is refused just if a point is out of range or it has no two different points. | That the vertices between your points are on the line and in order, on which it rests that nothing is doubled. The distances' values. |
+| `drape_path`, on the ground | Given where each triangle's ground starts and ends along a segment, the walk takes each stretch once, even on a shared edge. A piece is within the triangle that it names, with that triangle's slope and heights, except that its start may be the end of the piece before. A gap is on none of the triangles that were found. | Finding those triangles, and where they start and end. Which one gets a shared edge. |
+| `drape_polygon` | Patches are in the order of their triangles. Each has its triangle's slope, and every vertex has a height from that triangle's plane. | That patches stay inside their triangles, and with the gaps make up the polygon. That gaps have no ground. Which polygons are refused. |
+| `steeper_than` | A path's stretches hold every piece whose slope is over the limit and nothing else, and no two overlap or could be joined. A polygon's steep patches are just those whose slope is over the limit. A limit is refused just if it's negative or NaN. | A stretch's distances and totals. |
+| `totals`, `profile`, `areas` | Nothing. | All of it. |
 
-Indexes and whole-number arithmetic that aren't proved safe are checked at run time, and so is that each outline closes.
+Besides examples, the tests compare the package with independent models, on random terrain with holes:
+- Paths' vertices and single heights match whole-number fractions to the last bit, and each piece has to be on the triangle that NOTES.md gives it.
+- Patches and gaps match plain geometry, to a tolerance, by their areas, slopes and heights, and by what covers sample points.
+- Exact models say which surfaces and polygons are valid, and the package has to accept just those.
+- Totals, stretches and profiles are worked out again from a path's parts.
+
+These use coordinates on or near a small lattice, some at very large and small scales. Coordinates of wildly mixed sizes, and large surfaces, only get looser checks, such as that the parts add up.
+
+Checked at run time are the indexes and whole-number arithmetic that aren't proved safe, that the walk's input is in order and in range, and that each outline closes and each hole has an outline.
 
 ## Speed
 bench/main.stet measured these on one core, with 2 million triangles, in about 600 MB:
