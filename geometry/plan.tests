@@ -1,4 +1,3 @@
-import arrays
 import random
 
 test "a point one step off a long line is on the correct side of it" {
@@ -45,11 +44,12 @@ test "segments on one line overlap just if they share some length" {
   (a, b, c, d) = (each(0..4), each(0..4), each(0..4), each(0..4))
   if a == b or c == d { return }
   (east, north) = each((1, -2), (0, 1))
-  [p, q, r, s] = arrays.map([a, b, c, d], n => scaled(n * east, n * north, 0))
+  ends = [a, b, c, d].map(n => scaled(n * east, n * north, 0))
   from = max(min(a, b), min(c, d))
   to = min(max(a, b), max(c, d))
   expected: Point? = if from < to { scaled(from * east, from * north, 0) } else { none }
-  expect Segment { start: p, end: q }.start_of_overlap(Segment { start: r, end: s }) == expected
+  line = Segment { start: ends[0], end: ends[1] }
+  expect line.start_of_overlap(Segment { start: ends[2], end: ends[3] }) == expected
 }
 
 test "a coordinate has to be a number within the limit" {
