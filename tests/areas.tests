@@ -35,6 +35,12 @@ test "only patches over the limit are steep" {
   expect field.steeper_than(each(F64.nan(), -1.0)) fails BadLimit {}
 }
 
+test "a 35% bank isn't steeper than 35%, though it faces along neither axis" {
+  bank = surface_of(["0,0,0 100,0,21 0,100,28"])
+  field = bank.drape_polygon(Polygon { outline: points("1,1 2,1 1,2") })
+  expect field.steeper_than(0.35).is_empty()
+}
+
 test "a steep triangle in the middle of a field is reported, in its turn" {
   surface = surface_of(["-2,1,0 2,1,2 -2,3,0", "4,4,0 8,4,3 4,8,0"])
   field = surface.drape_polygon(Polygon { outline: points("0,0 9,0 9,9 0,9") })

@@ -65,6 +65,11 @@ test "a ramp that's built exactly to the limit is never over it" {
   }
 }
 
+test "a 6% ramp isn't steeper than 6%, though the path's length is rounded" {
+  path = surface_of(["0,0,0 100,0,6 0,100,0"]).drape_path(points("0.1,1 1.1,1"))
+  expect steep(path, 0.06).is_empty()
+}
+
 test "a limit that would hide every slope, or report level ground, is refused" {
   path = pyramid().drape_path(points("0,4 8,4"))
   expect path.steeper_than(each(F64.nan(), -0.1)) fails BadLimit {}
