@@ -19,7 +19,7 @@
 - A path that retraces itself gets pieces for each pass. A repeated point is skipped, and a path with no length is refused.
 - A path's gap never turns a corner, so a bare stretch over several segments is several gaps.
 - Distances are measured on the flat map, and go on across gaps. Climb and surface length leave gaps out.
-- A slope that equals the limit isn't steep. The comparison uses the reported `slope`, which is rounded.
+- A slope that equals the limit isn't steep. The comparison uses the reported `slope`, which is the nearest F64 to the true one, so a rise of 6 in 100 equals a limit of 0.06.
 - A steep climb and the steep descent after it are one stretch.
 - A triangle's corner may lie on another's edge if it's exactly on it from above, and has the nearest F64 to that edge's height. A corner a hair inside is an overlap, and one a hair outside leaves a crack. Along such an edge, the two sides' heights may differ by that rounding, and pieces that meet share the first one's vertex. `height_at` uses the triangle that was given first.
 - A polygon's rings may touch at points. A spike, a side that doubles back over itself, a ring with no area, and a hole that's even partly outside the outline or inside another hole are refused.

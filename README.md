@@ -50,7 +50,7 @@ demo/main.stet is a longer example.
 All three axes have the same unit, so project longitudes and latitudes first. A slope is rise over run: 0.1 is a 10% grade. Coordinates have to be within ±1e100, which keeps areas from overflowing.
 
 ## Exactness
-There's no tolerance to set. Which triangle a stretch is on is decided exactly, for the F64s that you pass, and each coordinate that comes out is the nearest F64 to the true one. So:
+There's no tolerance to set. Which triangle a stretch is on is decided exactly, for the F64s that you pass, and each coordinate and slope that comes out is the nearest F64 to the true one. So:
 - A rounded vertex may be a hair off its edge.
 - A line that misses a corner by a hair has a tiny piece there, whose ends may round to the same point. Use a piece's `slope`, and don't divide its rise by its length. Likewise, a sliver of a patch or a gap may round to no area.
 - A crack in the surface is a gap, however thin it is.

@@ -1,8 +1,8 @@
 // Lays flat paths and polygons onto a triangulated height surface.
 //
 // Every decision, such as which triangle a stretch is on, is made exactly, with no tolerance. The
-// coordinates that come out are then the nearest F64s to the true ones. All three axes have the
-// same unit, and a slope is rise over run, so 0.1 is a 10% grade.
+// coordinates and slopes that come out are then the nearest F64s to the true ones. All three axes
+// have the same unit, and a slope is rise over run, so 0.1 is a 10% grade.
 
 pub module
 

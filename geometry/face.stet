@@ -49,19 +49,24 @@ pub fn Face.height_at(self, spot: Spot) -> F64 {
 
 pub fn Face.lift(self, spot: Spot) -> Point3 { spot.at.at_height(@height_at(spot)) }
 
-// Returns the rise over the run in a segment's direction. This comes from the plane, since the
-// rounded ends of a very short piece would give any slope at all.
+// Returns the nearest F64 to the rise over the run in a segment's direction. This comes from the
+// plane, since the rounded ends of a very short piece would give any slope at all.
 pub fn Face.slope_along(self, line: Segment) -> F64 {
   normal = @normal()
   west = change(line.end.x, line.start.x)
   south = change(line.end.y, line.start.y)
-  normal.x.times(west).plus(normal.y.times(south)).over(normal.z.times(line.length()))
+  rise = normal.x.times(west).plus(normal.y.times(south))
+  run_squared = west.squared().plus(south.squared()).times(normal.z.squared())
+  steepness = rise.squared().root_over(run_squared)
+
+  // Subtracting from zero never gives -0.
+  if rise.sign() < 0 { 0.0 - steepness } else { steepness }
 }
 
-// Returns the rise over the run, straight uphill.
+// Returns the nearest F64 to the rise over the run, straight uphill.
 pub fn Face.steepest_slope(self) -> F64 {
   normal = @normal()
-  normal.x.over(normal.z).hypot(normal.y.over(normal.z))
+  normal.x.squared().plus(normal.y.squared()).root_over(normal.z.squared())
 }
 
 fn Face.normal(self) -> Normal {

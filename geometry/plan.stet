@@ -24,14 +24,6 @@ pub fn Point3.plan(self) -> Point { Point { x: @x, y: @y } }
 
 pub fn Segment.reversed(self) -> Segment { Segment { start: @end, end: @start } }
 
-// This has an F64's precision even if the length is subnormal, where an F64 would have few bits.
-pub fn Segment.length(self) -> Exact {
-  length = @start.distance_to(@end)
-  if length >= F64.smallest_normal() { return Exact.of(length) }
-  enlarged = (@end.x - @start.x).ldexp(64).hypot((@end.y - @start.y).ldexp(64))
-  Exact.of(enlarged).times(Exact.of(1.0.ldexp(-64)))
-}
-
 // Returns 1 if the point is left of the segment's line, -1 if it's right of it, and 0 if it's on
 // it.
 pub fn Segment.side_of(self, point: Point) -> Int {
