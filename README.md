@@ -53,6 +53,7 @@ All three axes have the same unit, so project longitudes and latitudes first. A 
 There's no tolerance to set. Which triangle a stretch is on is decided exactly, for the F64s that you pass, and each coordinate and slope that comes out is the nearest F64 to the true one. So:
 - A rounded vertex may be a hair off its edge.
 - A line that misses a corner by a hair has a tiny piece there, whose ends may round to the same point. Use a piece's `slope`, and don't divide its rise by its length. Likewise, a sliver of a patch or a gap may round to no area.
+- Areas are those of the rounded vertices, to nine digits however thin the shape is, and are never negative.
 - A crack in the surface is a gap, however thin it is.
 
 ## What's proved, and what's tested

@@ -8,7 +8,7 @@ pub module
 
 part surface, paths, path_rules, measures, polygons, areas
 
-import vectors { Vec3, vec3 }
+import ./geometry/area { area_of }
 import ./geometry/bounds { Bounds }
 import ./geometry/face { Contact, Face }
 import ./geometry/plan { Segment }

@@ -29,6 +29,8 @@ pub fn Exact.times(self, other: Exact) -> Exact {
 
 pub fn Exact.squared(self) -> Exact { @times(self) }
 
+pub fn Exact.abs(self) -> Exact { Exact { ..self, mantissa: @mantissa.abs() } }
+
 pub fn Exact.sign(self) -> Int { @mantissa.sign() }
 
 // Returns the F64 nearest to the quotient, which is an infinity if the quotient is too large.

@@ -1,8 +1,8 @@
 // A polygon that has been checked, and can say which parts of a segment are inside it.
 
+import ./area { twice_area }
 import ./bounds { Bounds }
-import ./exact { Exact }
-import ./plan { Point, Segment, cross }
+import ./plan { Point, Segment }
 import ./spot { Spot, Stations, Stroke }
 import ./tree { Place, Tree }
 
@@ -83,12 +83,8 @@ fn region_of(take edges: List<Segment>) -> Region {
 // An outline's edges run counterclockwise, and a hole's run clockwise.
 fn edges_of(ring: [Point], is_hole: Bool) -> List<Segment> {
   edges = List.filled_by(ring.size, i => Segment { start: ring[i], end: ring[(i + 1) % ring.size] })
-  var area = Exact.of(0.0)
-  for edge in edges {
-    area = area.plus(cross(Segment { start: ring[0], end: edge.start }, edge))
-  }
-
-  if (area.sign() < 0) == is_hole { edges } else { edges.reversed().map(edge => edge.reversed()) }
+  is_clockwise = twice_area(ring).sign() < 0
+  if is_clockwise == is_hole { edges } else { edges.reversed().map(edge => edge.reversed()) }
 }
 
 fn Region.edges_touching(self, line: Segment) -> List<Segment> {

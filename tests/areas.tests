@@ -1,4 +1,4 @@
-import drape { Areas, BadLimit, Polygon }
+import drape { Areas, BadLimit, Polygon, point }
 import ./samples { broken_pyramid, points, pyramid, surface_of }
 
 test "a hill has more ground than the map shows, and a gap has none" {
@@ -59,4 +59,15 @@ test "a long, thin plot has one area, whichever corner it starts from" {
   var outline = points("0,0 1,0 1e18,1e18")
   outline.rotate_left(each(0..3))
   expect Polygon { outline }.area() == 5e17
+}
+
+test "a sliver whose hole has been rounded past its outline has no area" {
+  hole = points("0,0 1,0 0,{1.0.nextafter(2.0)}")
+  expect Polygon { outline: points("0,0 1,0 0,1"), holes: [hole] }.area() == 0.0
+}
+
+test "a polygon that isn't made of numbers has no number for its area" {
+  ring = points("0,0 1,0") + [point(2.0, each(F64.nan(), F64.infinity()))]
+  expect not Polygon { outline: ring }.area().is_finite()
+  expect not Polygon { outline: points("0,0 9,0 0,9"), holes: [ring] }.area().is_finite()
 }
