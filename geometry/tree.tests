@@ -29,3 +29,24 @@ test "a search finds just the rectangles that a segment meets" (seed: Int, count
 
   expect Tree(shapes).search(bounds => bounds.meets(line)).sorted() == expected
 }
+
+// How many rectangles a search for one position has to test.
+fn looks_for(tree: Tree, position: Point) -> Int {
+  var looks = 0
+  _ = tree.search(bounds => {
+    looks += 1
+    bounds.overlaps(Bounds.at(position))
+  })
+
+  looks
+}
+
+test "a search among long strips with ragged ends only looks at a few of them" {
+  var rng = random.new(1), strips = List<Bounds>()
+  for row in 0..4096 {
+    (west, east) = (rng.float(), 5000.0 + rng.float())
+    strips.push(Bounds { west, south: F64(row), east, north: F64(row + 1) })
+  }
+
+  expect looks_for(Tree(strips), Point { x: 2500.0, y: 2000.5 }) <= 100
+}
