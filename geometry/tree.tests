@@ -50,3 +50,24 @@ test "a search among long strips with ragged ends only looks at a few of them" {
 
   expect looks_for(Tree(strips), Point { x: 2500.0, y: 2000.5 }) <= 100
 }
+
+// The tiles are in rows and columns, from one long row to one long column, and from far wider than
+// they're tall to far taller than they're wide. Their sides are a little or very ragged.
+test "a search only looks at a few tiles, whatever their shape and order" (seed: Int) {
+  var rng = random.new(seed), tiles = List<Bounds>()
+  columns = 2.pow(rng.between(0, 12))
+  width = 1.0.ldexp(rng.between(-12, 12))
+  ragged = [0.0, 0.001, 0.5][rng.below(3)]
+  for n in 0..4096 {
+    (x, y) = (F64(n % columns), F64(n / columns))
+    (west, east) = ((x + ragged * rng.float()) * width, (x + 1.0 - ragged * rng.float()) * width)
+    (south, north) = (y + ragged * rng.float(), y + 1.0 - ragged * rng.float())
+    tiles.push(Bounds { west, south, east, north })
+  }
+
+  rng.shuffle(edit tiles)
+  tree = Tree(tiles)
+  for tile in tiles[..20] {
+    expect looks_for(tree, Point { x: tile.west, y: tile.north }) <= 200
+  }
+}
