@@ -10,6 +10,10 @@ pub fn Bounds.at(point: Point) -> Bounds {
 
 pub fn Bounds.around(line: Segment) -> Bounds { Bounds.at(line.start).union(Bounds.at(line.end)) }
 
+pub fn Bounds.width(self) -> F64 { @east - @west }
+
+pub fn Bounds.height(self) -> F64 { @north - @south }
+
 pub fn Bounds.union(self, other: Bounds) -> Bounds {
   Bounds {
     west: min(@west, other.west),

@@ -32,8 +32,8 @@ fn Tree.add_node(edit self, first: Int, end: Int) {
 
   size = end - first
   if size > leaf_size {
-    is_wide = bounds.east - bounds.west > bounds.north - bounds.south
-    @entries[first..end].sort_by_int(entry => middle_key(entry.bounds, is_wide))
+    by_x = splits_better_by_x(@entries[first..end], bounds)
+    @entries[first..end].sort_by_int(entry => middle_key(entry.bounds, by_x))
     for child in 0..fan_out {
       // allow(deep-input): each level has a quarter of the entries of the one above it.
       @add_node(first + size * child / fan_out, first + size * (child + 1) / fan_out)
@@ -41,6 +41,14 @@ fn Tree.add_node(edit self, first: Int, end: Int) {
   }
 
   @nodes[number].next = @nodes.size
+}
+
+// A group is split by the lines that cut the fewest of its shapes, so strips are never cut across.
+fn splits_better_by_x(entries: [Entry], group: Bounds) -> Bool {
+  if group.width() == 0.0 or group.height() == 0.0 { return group.height() == 0.0 }
+  cut_by_x = entries.sum(entry => entry.bounds.width()) / group.width()
+  cut_by_y = entries.sum(entry => entry.bounds.height()) / group.height()
+  cut_by_x < cut_by_y
 }
 
 // A whole number that grows with the x, or else the y, of a rectangle's middle.
