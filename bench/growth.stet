@@ -1,6 +1,6 @@
 // Drapes awkward polygons at two sizes, and fails if the time grows much faster than the size.
 
-import drape { Point3, Polygon, Surface, point, point3 }
+import drape { Point, Point3, Polygon, Surface, point, point3 }
 import math { tau }
 
 const small = 1000
@@ -35,6 +35,23 @@ fn corridor(size: Int) -> Job {
   Job { vertices: cells(size, 3, (_, _) => true), polygon: Polygon { outline: south + north } }
 }
 
+// A field with a hole for each tree, over a corner of four cells.
+fn orchard(columns: Int, rows: Int) -> Job {
+  holes = List.filled_by(columns * rows, n => {
+    rectangle(10.0 * F64(n % columns) + 7.0, 10.0 * F64(n / columns) + 8.0, 5.0, 5.0)
+  })
+
+  outline = rectangle(1.0, 1.0, 10.0 * F64(columns + 1), 10.0 * F64(rows + 1))
+  Job {
+    vertices: cells(columns + 1, rows + 1, (_, _) => true),
+    polygon: Polygon { outline, holes },
+  }
+}
+
+fn rectangle(x: F64, y: F64, width: F64, height: F64) -> List<Point> {
+  [point(x, y), point(x + width, y), point(x + width, y + height), point(x, y + height)]
+}
+
 // A long boundary around an atoll, so that the gap in its lagoon has a hole for each islet.
 fn lagoon(size: Int) -> Job {
   last = 2 * size.isqrt() + 2
@@ -49,6 +66,21 @@ fn lagoon(size: Int) -> Job {
   })
 
   Job { vertices, polygon: Polygon { outline } }
+}
+
+// Turns everything about the origin, so that what was due east is in the heading's direction.
+fn Job.turned(self, heading: Point) -> Job {
+  Job {
+    vertices: @vertices.map(v => turn(v.plan(), heading).at_height(v.z)),
+    polygon: Polygon {
+      outline: @polygon.outline.map(p => turn(p, heading)),
+      holes: @polygon.holes.map(hole => hole.map(p => turn(p, heading))),
+    },
+  }
+}
+
+fn turn(p: Point, heading: Point) -> Point {
+  point(p.x * heading.x - p.y * heading.y, p.x * heading.y + p.y * heading.x)
 }
 
 fn Job.time(self) -> Duration {
@@ -70,6 +102,19 @@ fn grows_gently(name: Str, job_of: fn(Int) -> Job) -> Bool {
 }
 
 fn main() -> u8 {
-  verdicts = [grows_gently("corridor", corridor), grows_gently("lagoon", lagoon)]
+  var verdicts = List<Bool>()
+  for (way, heading) in [
+    ("east", point(1.0, 0.0)),
+    ("north", point(0.0, 1.0)),
+    ("aslant", point(-4.0, 3.0)),
+  ] {
+    verdicts.extend([
+      grows_gently("corridor, {way}", size => corridor(size).turned(heading)),
+      grows_gently("avenue, {way}", size => orchard(size / 4, 1).turned(heading)),
+      grows_gently("orchard, {way}", size => orchard(size.isqrt(), size.isqrt()).turned(heading)),
+      grows_gently("lagoon, {way}", size => lagoon(size).turned(heading)),
+    ])
+  }
+
   if verdicts.has(false) { 1 } else { 0 }
 }
