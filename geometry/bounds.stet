@@ -31,16 +31,6 @@ pub fn Bounds.meets(self, line: Segment) -> Bool {
   @overlaps(Bounds.around(line)) and @meets_line_through(line)
 }
 
-// Whether the rectangle meets a segment that's extended backward without end.
-pub fn Bounds.meets_ray_to_end_of(self, line: Segment) -> Bool {
-  var ray = Bounds.at(line.end)
-  if line.start.x < line.end.x { ray.west = -F64.infinity() }
-  if line.start.x > line.end.x { ray.east = F64.infinity() }
-  if line.start.y < line.end.y { ray.south = -F64.infinity() }
-  if line.start.y > line.end.y { ray.north = F64.infinity() }
-  @overlaps(ray) and @meets_line_through(line)
-}
-
 // Whether the endless line through a segment touches the rectangle.
 fn Bounds.meets_line_through(self, line: Segment) -> Bool {
   heads_east = line.end.x > line.start.x

@@ -2,12 +2,20 @@
 
 import ./area { twice_area }
 import ./bounds { Bounds }
+import ./circuit { Circuit }
 import ./plan { Point, Segment }
 import ./spot { Spot, Stations, Stroke }
 import ./tree { Place, Tree }
 
 // Each edge has the inside on its left and the outside on its right.
-pub type Region { pub readonly edges: List<Segment>, tree: Tree }
+pub type Region {
+  pub readonly edges: List<Segment>,
+  edge_tree: Tree,
+
+  // The same edges, ring by ring.
+  circuits: List<Circuit>,
+  circuit_tree: Tree,
+}
 
 // The rings don't mark out one inside and one outside.
 pub data Tangled { near: Point }
@@ -23,12 +31,12 @@ data Meeting { spot: Spot, left: Int, right: Int }
 pub fn Region.new(rings: [List<Point>]) -> Region fails Tangled {
   var ring_edges = List<List<Segment>>()
   for number, ring in rings { ring_edges.push(edges_of(ring, is_hole: number > 0)) }
-  whole = region_of(ring_edges.flatten())
+  whole = region_of(ring_edges)
 
   // Edges are cut where a corner touches them, so that rings only ever meet end to end.
-  var cut_edges = List<Segment>()
+  var cut_rings = List<List<Segment>>()
   for ring, edges in ring_edges {
-    var touched = List<Segment>()
+    var cut_edges = List<Segment>(), touched = List<Segment>()
     for number, edge in edges {
       touching = whole.edges_touching(edge)
       check_contacts(edge, touching)
@@ -47,9 +55,10 @@ pub fn Region.new(rings: [List<Point>]) -> Region fails Tangled {
     }
 
     if rings.size > 1 and not touched.is_empty() { check_alone(edges, touched, is_hole: ring > 0) }
+    cut_rings.push(cut_edges)
   }
 
-  if cut_edges.size == whole.edges.size { whole } else { region_of(cut_edges) }
+  if cut_rings == ring_edges { whole } else { region_of(cut_rings) }
 }
 
 // The windings alone would allow three edges to cross at one spot, or to run along one line, since
@@ -66,7 +75,7 @@ fn check_contacts(edge: Segment, touching: [Segment]) fails Tangled {
 // A ring that crosses itself at a corner has a lobe that turns the wrong way, which another ring
 // can hide in the total winding. Its own winding can only change on an edge that something touches.
 fn check_alone(edges: [Segment], touched: [Segment], is_hole: Bool) fails Tangled {
-  alone = region_of(edges)
+  alone = region_of([edges.list()])
   expected = if is_hole { 0 } else { 1 }
   for edge in touched {
     for Flanks { stroke, left, .. } in alone.flanks(edge) {
@@ -75,9 +84,12 @@ fn check_alone(edges: [Segment], touched: [Segment], is_hole: Bool) fails Tangle
   }
 }
 
-fn region_of(take edges: List<Segment>) -> Region {
-  tree = Tree(edges.map(edge => Bounds.around(edge)))
-  Region { edges, tree }
+fn region_of(rings: [List<Segment>]) -> Region {
+  edges = rings.flatten()
+  edge_tree = Tree(edges.map(edge => Bounds.around(edge)))
+  circuits = rings.map(ring => Circuit(ring))
+  circuit_tree = Tree(circuits.map(circuit => circuit.bounds()))
+  Region { edges, edge_tree, circuits, circuit_tree }
 }
 
 // An outline's edges run counterclockwise, and a hole's run clockwise.
@@ -88,8 +100,13 @@ fn edges_of(ring: [Point], is_hole: Bool) -> List<Segment> {
 }
 
 fn Region.edges_touching(self, line: Segment) -> List<Segment> {
-  nearby = @tree.search(bounds => bounds.meets(line)).map(number => @edges[number])
+  nearby = @edge_tree.search(bounds => bounds.meets(line)).map(number => @edges[number])
   nearby.filter(edge => not edge.is_clear_of(line))
+}
+
+// Returns the edges that are near a place, and enough others to give the same winding there.
+fn Region.seen_from(self, is_near: fn(Bounds) -> Bool) -> List<Segment> {
+  @circuit_tree.search(is_near).flat_map(number => @circuits[number].seen_from(is_near))
 }
 
 // Cuts a segment wherever it meets an edge, and says what's on each side of each stroke.
@@ -97,8 +114,7 @@ pub fn Region.flanks(self, line: Segment) -> List<Flanks> {
   // Both windings are 0 far behind the segment. Each side is followed as if the line were moved a
   // hair that way, so a corner that's on the line counts as being on its other side.
   var left = 0, right = 0, meetings = List<Meeting>()
-  for number in @tree.search(bounds => bounds.meets_ray_to_end_of(line)) {
-    edge = @edges[number]
+  for edge in @seen_from(bounds => bounds.meets(line)) {
     from = line.side_of(edge.start)
     to = line.side_of(edge.end)
     inward = (from - to).sign()
@@ -140,7 +156,7 @@ pub fn Region.strokes_within(self, line: Segment) -> List<Stroke> {
 
 // A rectangle is on the border if any edge touches it.
 pub fn Region.place_of(self, area: Bounds) -> Place {
-  if @tree.has_any(bounds => bounds.overlaps(area), edge => area.meets(@edges[edge])) {
+  if @edge_tree.has_any(bounds => bounds.overlaps(area), edge => area.meets(@edges[edge])) {
     return :border
   }
 
@@ -149,9 +165,7 @@ pub fn Region.place_of(self, area: Bounds) -> Place {
 
 // Counts the edges due west of a point, which mustn't be on one.
 fn Region.surrounds(self, point: Point) -> Bool {
-  ray = Bounds { ..Bounds.at(point), west: -F64.infinity() }
-  crossed = @tree.search(bounds => bounds.overlaps(ray)).count(number => {
-    edge = @edges[number]
+  crossed = @seen_from(bounds => bounds.overlaps(Bounds.at(point))).count(edge => {
     starts_north = edge.start.y > point.y
     starts_north != (edge.end.y > point.y) and starts_north == (edge.side_of(point) > 0)
   })

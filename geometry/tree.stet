@@ -14,14 +14,19 @@ data Entry { bounds: Bounds, shape: Int }
 data Node { bounds: Bounds, first: Int, end: Int, next: Int }
 
 // A shape is known by its position in the list.
-pub fn Tree.new(shapes: [Bounds]) -> Tree {
+pub fn Tree.new(shapes: [Bounds]) -> Tree { tree_of(shapes, keeps_order: false) }
+
+// This only groups shapes that are next to each other in the list, which suits a chain of edges.
+pub fn Tree.in_order(shapes: [Bounds]) -> Tree { tree_of(shapes, keeps_order: true) }
+
+fn tree_of(shapes: [Bounds], keeps_order: Bool) -> Tree {
   entries = List.filled_by(shapes.size, shape => Entry { bounds: shapes[shape], shape })
   var tree = Tree { nodes: [], entries }
-  if not shapes.is_empty() { tree.add_node(0, shapes.size) }
+  if not shapes.is_empty() { tree.add_node(0, shapes.size, keeps_order) }
   tree
 }
 
-fn Tree.add_node(edit self, first: Int, end: Int) {
+fn Tree.add_node(edit self, first: Int, end: Int, keeps_order: Bool) {
   claim terminates
   decreases end - first
 
@@ -32,11 +37,14 @@ fn Tree.add_node(edit self, first: Int, end: Int) {
 
   size = end - first
   if size > leaf_size {
-    by_x = splits_better_by_x(@entries[first..end], bounds)
-    @entries[first..end].sort_by_int(entry => middle_key(entry.bounds, by_x))
+    if not keeps_order {
+      by_x = splits_better_by_x(@entries[first..end], bounds)
+      @entries[first..end].sort_by_int(entry => middle_key(entry.bounds, by_x))
+    }
+
     for child in 0..fan_out {
       // allow(deep-input): each level has a quarter of the entries of the one above it.
-      @add_node(first + size * child / fan_out, first + size * (child + 1) / fan_out)
+      @add_node(first + size * child / fan_out, first + size * (child + 1) / fan_out, keeps_order)
     }
   }
 
@@ -68,6 +76,19 @@ pub fn Tree.search(self, is_near: fn(Bounds) -> Bool) -> List<Int> {
   })
 
   found
+}
+
+// Divides all the shapes of a tree that's in order into runs, and returns the first and last of
+// each. A run is a single shape, or else its bounds fail the test.
+pub fn Tree.runs(self, is_near: fn(Bounds) -> Bool) -> List<(Int, Int)> {
+  var runs = List<(Int, Int)>()
+  @descend((bounds, entries) => {
+    if entries.size > 1 and is_near(bounds) { return true }
+    runs.push((entries[0].shape, entries[entries.size - 1].shape))
+    false
+  })
+
+  runs
 }
 
 // Whether any shape that `search` would return also matches.
