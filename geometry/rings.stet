@@ -21,10 +21,11 @@ pub fn shapes_of(take strokes: List<Stroke>) -> List<Shape> {
   if holes.is_empty() { return shapes }
 
   tree = Tree(outlines.map(ring => bounds_of(ring)))
+  indexed = outlines.map(ring => Outline(ring))
   for hole in holes {
     inner = bounds_of(hole)
     candidates = tree.search(bounds => bounds.union(inner) == bounds)
-    shapes[owner_of(hole, candidates, outlines)].holes.push(spots_of(hole))
+    shapes[owner_of(hole, candidates, indexed)].holes.push(spots_of(hole))
   }
 
   shapes
@@ -105,23 +106,33 @@ fn is_counterclockwise(ring: [Stroke]) -> Bool {
 // Due west counts as south, so that half of all headings do.
 fn heads_south(line: Segment) -> Bool { (line.end.y, line.end.x) < (line.start.y, line.start.x) }
 
+// A ring, with an index of the segments that its strokes are on.
+type Outline { strokes: List<Stroke>, tree: Tree }
+
+fn Outline.new(take strokes: List<Stroke>) -> Outline {
+  tree = Tree(strokes.map(stroke => Bounds.around(stroke.line)))
+  Outline { strokes, tree }
+}
+
 // Returns the innermost outline around a hole. It's known to be one of the candidates.
-fn owner_of(hole: [Stroke], candidates: [Int], outlines: [List<Stroke>]) -> Int {
+fn owner_of(hole: [Stroke], candidates: [Int], outlines: [Outline]) -> Int {
   if candidates is [only] { return only }
   var owner: Int? = none
   for candidate in candidates {
-    if not encloses(outlines[candidate], hole[0]) { continue }
-    if owner is some(held) and not encloses(outlines[held], outlines[candidate][0]) { continue }
+    outline = outlines[candidate]
+    if not outline.encloses(hole[0]) { continue }
+    if owner is some(held) and not outlines[held].encloses(outline.strokes[0]) { continue }
     owner = candidate
   }
 
   owner else panic("a hole has an outline around it")
 }
 
-// Whether a ring winds around the area on the left of a stroke that doesn't cross it.
-fn encloses(ring: [Stroke], probe: Stroke) -> Bool {
+// Whether the ring winds around the area on the left of a stroke that doesn't cross it.
+fn Outline.encloses(self, probe: Stroke) -> Bool {
   var winding = 0
-  for stroke in ring {
+  for number in @tree.search(bounds => bounds.meets_line_through(probe.line)) {
+    stroke = @strokes[number]
     starts_left = stroke.from.side_of(probe.line) > 0
     ends_left = stroke.to.side_of(probe.line) > 0
     if starts_left == ends_left { continue }

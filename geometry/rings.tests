@@ -53,7 +53,7 @@ test "the innermost outline is chosen even if it's found first" {
     List.filled_by(3, i => stroke(corners[i], corners[(i + 1) % 3]))
   })
 
-  expect owner_of(rings[2], each([0, 1], [1, 0]), rings) == 1
+  expect owner_of(rings[2], each([0, 1], [1, 0]), rings.map(ring => Outline(ring))) == 1
 }
 
 const side = 9
@@ -115,7 +115,7 @@ test "a ring encloses a stroke just if it goes around the cell on the stroke's l
     x = (start.x + end.x + start.y - end.y) / 2.0
     y = (start.y + end.y + end.x - start.x) / 2.0
     for ring in rings {
-      expect encloses(ring, probe) == is_in(spots_of(ring), Point { x, y })
+      expect Outline(ring).encloses(probe) == is_in(spots_of(ring), Point { x, y })
     }
   }
 }
