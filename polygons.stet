@@ -135,7 +135,9 @@ fn Surface.cut_patches(
     invariant every patch in patches { @gives_heights_to(patch) }
 
     holes = shape.holes.map(hole => lift_ring(hole, face))
-    patches.push(Patch { triangle, outline: lift_ring(shape.outline, face), holes, slope })
+    lifted = Patch { triangle, outline: lift_ring(shape.outline, face), holes, slope }
+    prove @gives_heights_to(lifted)
+    patches.push(lifted)
   }
 
   patches
