@@ -6,6 +6,10 @@ import ./plan { Point, Segment, change, compare, cross }
 
 // `at` has the nearest floats to the true position, which it equals if there are no `lines`.
 pub type Spot { pub readonly at: Point, lines: (Segment, Segment)? }
+  // A height comes from the lines, so it would be another position's if they didn't cross at `at`.
+  claim if @lines is some((a, b)) {
+    rounded_crossing(a, b) returns _ and identical(@at, rounded_crossing(a, b))
+  }
 
 // The position (x / weight, y / weight).
 pub data Fraction { x: Exact, y: Exact, weight: Exact }
@@ -25,9 +29,12 @@ pub fn Spot.crossing(a: Segment, b: Segment) -> Spot {
     if a.side_of(end) == 0 { return Spot.of(end) }
   }
 
+  Spot { at: rounded_crossing(a, b), lines: (a, b) }
+}
+
+fn rounded_crossing(a: Segment, b: Segment) -> Point {
   fraction = crossing_fraction(a, b)
-  at = Point { x: fraction.x.over(fraction.weight), y: fraction.y.over(fraction.weight) }
-  Spot { at, lines: (a, b) }
+  Point { x: fraction.x.over(fraction.weight), y: fraction.y.over(fraction.weight) }
 }
 
 pub fn Spot.is_exactly(self, point: Point) -> Bool { @lines is none and @at == point }
