@@ -2,8 +2,10 @@
 
 ## Open questions
 - Should "exactly the original" hold of the printed numbers too? Most crossings have no exact F64. For now every decision is made on the exact values, and each output coordinate is the nearest F64 to the true one.
+- Should a gap always be fit to drape again, as onto a second survey? For now even the thinnest is reported, and one whose rounded corners run together is refused as a polygon. That's common where a boundary was drawn along the ground's edge in decimals. The other choice is to drop or widen such slivers, which bends rule 1.
 - Should a surface with a cliff or an overhang be usable? SPEC.md says "one height per position", so for now it's refused.
 - Should a path keep its triangle past one of its own points, on a shared edge whose sides are divided differently? For now each segment chooses afresh, so it may change sides there. The edge still appears only once.
+- Do thousands of long, thin, slanting triangles side by side, or of rings that touch at one point, have to be fast? For now they take quadratic time, since the index only has rectangles along the axes.
 
 ## Rules that must always hold
 1. Seen from above, my pieces and gaps make up exactly the line or polygon that I drew, with nothing lost, added or doubled.

@@ -51,8 +51,8 @@ All three axes have the same unit, so project longitudes and latitudes first. A 
 
 ## Exactness
 There's no tolerance to set. Which triangle a stretch is on is decided exactly, for the F64s that you pass, and each coordinate and slope that comes out is the nearest F64 to the true one. So:
-- A rounded vertex may be a hair off its edge.
-- A line that misses a corner by a hair has a tiny piece there, whose ends may round to the same point. Use a piece's `slope`, and don't divide its rise by its length. Likewise, a sliver of a patch or a gap may round to no area.
+- A rounded vertex may be a hair off its edge, so where the ground ends, `height_at` may find none under it.
+- A line that misses a corner by a hair has a tiny piece there, whose ends may round to the same point. Use a piece's `slope`, and don't divide its rise by its length. Likewise, a sliver of a patch or a gap may round to no area, and `drape_polygon` may refuse a gap that you pass back to it.
 - Areas are those of the rounded vertices, to nine digits however thin the shape is, and are never negative.
 - A crack in the surface is a gap, however thin it is.
 
@@ -65,17 +65,18 @@ The proofs are about calls that return. None of them covers the geometry: the ex
 | `height_at` | A height is that of a triangle which was found to cover the position. | That ground is never missed. |
 | `drape_path`, from above | The parts run from the first point to the last, through all the others in order, with no break. Each names its segment, and starts at the distance where the one before it ended. Pieces that meet share a vertex. A path is refused just if a point is out of range or it has no two different points. | That the vertices between your points are on the line and in order, on which it rests that nothing is doubled. The distances' values. |
 | `drape_path`, on the ground | Given where each triangle's ground starts and ends along a segment, the walk takes each stretch once, even on a shared edge. A piece is within the triangle that it names, with that triangle's slope and heights, except that its start may be the end of the piece before. A gap is on none of the triangles that were found. | Finding those triangles, and where they start and end. Which one gets a shared edge. |
-| `drape_polygon` | Patches are in the order of their triangles. Each has its triangle's slope, and every vertex has a height from that triangle's plane. | That patches stay inside their triangles, and with the gaps make up the polygon. That gaps have no ground. Which polygons are refused. |
+| `drape_polygon` | Patches are in the order of their triangles. Each has its triangle's slope, and every vertex has that triangle's height for its position. | That patches stay inside their triangles, and with the gaps make up the polygon. That gaps have no ground. Which polygons are refused. |
 | `steeper_than` | A path's stretches hold every piece whose slope is over the limit and nothing else, and no two overlap or could be joined. A polygon's steep patches are just those whose slope is over the limit. A limit is refused just if it's negative or NaN. | A stretch's distances and totals. |
 | `totals`, `profile`, `areas` | Nothing. | All of it. |
 
 Besides examples, the tests compare the package with independent models, on random terrain with holes:
 - Paths' vertices and single heights match whole-number fractions to the last bit, and each piece has to be on the triangle that NOTES.md gives it.
 - Patches and gaps match plain geometry, to a tolerance, by their areas, slopes and heights, and by what covers sample points.
+- Slopes are the nearest F64s to a model's in big integers, and thin shapes' areas match whole numbers to nine digits.
 - Exact models say which surfaces and polygons are valid, and the package has to accept just those.
 - Totals, stretches and profiles are worked out again from a path's parts.
 
-These use coordinates on or near a small lattice, some at very large and small scales. Coordinates of wildly mixed sizes, and large surfaces, only get looser checks, such as that the parts add up.
+These use coordinates on or near a small lattice, some at very large and small scales. Slopes aside, coordinates of wildly mixed sizes only get looser checks, such as that the parts add up, and so do large surfaces.
 
 Checked at run time are the indexes and whole-number arithmetic that aren't proved safe, that the walk's input is in order and in range, and that each outline closes and each hole has an outline.
 
@@ -84,8 +85,10 @@ bench/main.stet measured these on one core, with 2 million triangles, in about 6
 
 | Job | Time |
 |-|-|
-| Checking and indexing the surface | 2.3 s |
-| A path of a million points | 2.8 s |
-| A polygon of 100,000 points, over 1.3 million triangles | 2.7 s |
+| Checking and indexing the surface | 1.5 s |
+| A path of a million points | 3.4 s |
+| A polygon of 100,000 points, over 1.3 million triangles | 2.6 s |
 
-A triangle that a polygon cuts costs more if many of the polygon's edges are in line with it, so one with 40,000 holes took 17 s. Long, thin, slanting triangles also slow each search.
+test/growth.sh checks that the time grows about in step with the size, for long corridors and for many holes or islands. Two things still take quadratic time:
+- Thousands of long, thin triangles or edges that lie side by side at a slant to the axes. A path of 10,000 points over 20,000 such triangles took 8 s.
+- Thousands of rings that touch at one point. 4,000 holes around a hub took 9 s.
