@@ -65,7 +65,7 @@ The proofs are about calls that return. None of them covers the geometry: the ex
 | `height_at` | A height is that of a triangle which was found to cover the position. | That ground is never missed. |
 | `drape_path`, from above | The parts run from the first point to the last, through all the others in order, with no break. Each names its segment, and starts at the distance where the one before it ended. Pieces that meet share a vertex. A path is refused just if a point is out of range or it has no two different points. | That the vertices between your points are on the line and in order, on which it rests that nothing is doubled. The distances' values. |
 | `drape_path`, on the ground | Given where each triangle's ground starts and ends along a segment, the walk takes each stretch once, even on a shared edge. A piece is within the triangle that it names, with that triangle's slope and heights, except that its start may be the end of the piece before. A gap is on none of the triangles that were found. | Finding those triangles, and where they start and end. Which one gets a shared edge. |
-| `drape_polygon` | Patches are in the order of their triangles. Each has its triangle's slope, and every vertex has that triangle's height for its position. | That patches stay inside their triangles, and with the gaps make up the polygon. That gaps have no ground. Which polygons are refused. |
+| `drape_polygon` | Patches are in the order of their triangles. Each has its triangle's slope, and every vertex has that triangle's height for its position before rounding. | That patches stay inside their triangles, and with the gaps make up the polygon. That gaps have no ground. Which polygons are refused. |
 | `steeper_than` | A path's stretches hold every piece whose slope is over the limit and nothing else, and no two overlap or could be joined. A polygon's steep patches are just those whose slope is over the limit. A limit is refused just if it's negative or NaN. | A stretch's distances and totals. |
 | `totals`, `profile`, `areas` | Nothing. | All of it. |
 
@@ -89,6 +89,6 @@ bench/main.stet measured these on one core, with 2 million triangles, in about 6
 | A path of a million points | 3.4 s |
 | A polygon of 100,000 points, over 1.3 million triangles | 2.6 s |
 
-test/growth.sh checks that the time grows about in step with the size, for long corridors and for many holes or islands. Two things still take quadratic time:
+test/growth.sh checks that the time grows about in step with the size, for long corridors and for many holes or islands. These are known to take quadratic time:
 - Thousands of long, thin triangles or edges that lie side by side at a slant to the axes. A path of 10,000 points over 20,000 such triangles took 8 s.
 - Thousands of rings that touch at one point. 4,000 holes around a hub took 9 s.

@@ -51,7 +51,7 @@ fn Tree.add_node(edit self, first: Int, end: Int, keeps_order: Bool) {
   @nodes[number].next = @nodes.size
 }
 
-// A group is split by the lines that cut the fewest of its shapes, so strips are never cut across.
+// A group is split by the lines that cut the fewest of its shapes, so they run along any strips.
 fn splits_better_by_x(entries: [Entry], group: Bounds) -> Bool {
   if group.width() == 0.0 or group.height() == 0.0 { return group.height() == 0.0 }
   cut_by_x = entries.sum(entry => entry.bounds.width()) / group.width()
