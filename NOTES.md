@@ -1,11 +1,7 @@
 # Notes
 
 ## Open questions
-- Should "exactly the original" hold of the printed numbers too? Most crossings have no exact F64. For now every decision is made on the exact values, and each output coordinate is the nearest F64 to the true one.
-- Should a gap always be fit to drape again, as onto a second survey? For now even the thinnest is reported, and one whose rounded corners run together is refused as a polygon. That's common where a boundary was drawn along the ground's edge in decimals. The other choice is to drop or widen such slivers, which bends rule 1.
-- Should a surface with a cliff or an overhang be usable? SPEC.md says "one height per position", so for now it's refused.
-- Should a path keep its triangle past one of its own points, on a shared edge whose sides are divided differently? For now each segment chooses afresh, so it may change sides there. The edge still appears only once.
-- Do thousands of long, thin, slanting triangles side by side, or of rings that touch at one point, have to be fast? For now they take quadratic time, since the index only has rectangles along the axes.
+None.
 
 ## Rules that must always hold
 1. Seen from above, my pieces and gaps make up exactly the line or polygon that I drew, with nothing lost, added or doubled.
@@ -14,9 +10,14 @@
 4. Missing ground is never given a height, and ground that's there is never reported as missing.
 5. I'm told of every stretch that's steeper than my limit, and of no other.
 6. A surface that has two heights at one position is refused.
+7. Every steep window lies within a reported stretch, and stretches are made of nothing but steep windows.
+8. Rounding may move a figure in its last digits, but never makes a window steep when none of its pieces is over the limit.
+9. Nothing is measured across a gap, and ground that's too short to judge is never passed in silence.
+10. At every threshold, climb less descent is the same, and a larger threshold never gives more climb.
 
 ## Other rules
-- A shared edge goes to the triangle that was given first, whichever way it's followed. If its two sides are divided differently, each segment stays on the triangle that it reached first until that one ends.
+- Every sliver of a gap is reported, even one whose rounded corners run together, and a surface with a cliff or an overhang is refused.
+- A shared edge goes to the triangle that was given first, whichever way it's followed. If its two sides are divided differently, each segment stays on the triangle that it reached first until that one ends, and the next segment chooses afresh.
 - A triangle's edges count as ground. A shape that only touches ground at a point gets no piece there, and a polygon that only borders a triangle gets no patch.
 - A path that retraces itself gets pieces for each pass. A repeated point is skipped, and a path with no length is refused.
 - A path's gap never turns a corner, so a bare stretch over several segments is several gaps.
@@ -27,3 +28,10 @@
 - A polygon's rings may touch at points. A spike, a side that doubles back over itself, a ring with no area, and a hole that's even partly outside the outline or inside another hole are refused.
 - A ring may pass through one of its own corners again, as long as it goes around each area at most once, and always the same way. So a bow tie is refused, whatever other rings are there.
 - A patch or a gap may have an extra vertex on a straight side, where something touches it.
+- A window lies within one run of ground. It may start anywhere and turn corners, but never wraps from a closed path's end to its start. Even a crack too thin to show in the distances ends a run.
+- Up and down count alike for the steepest window, and the first wins a tie. Grades that differ by no more than rounding can explain are a tie, as on a trail that comes back the way it went. Grades that differ in their first eight digits never are.
+- A window is steep if it rises or falls by more than the limit times its length, plus the allowance. With no allowance that compares the reported `grade` with the limit, so a rise of 29 in 100 equals a limit of 0.29.
+- Steep windows that overlap or touch are one stretch, whether they rise or fall. Within a run, ends whose distances agree to twelve digits touch.
+- A run is too short to judge if its end's distance less its start's, as reported, is under the window's length.
+- A summit counts toward the climb if, each way within its run, the ground drops more than the threshold below it before rising above it, and a hollow likewise. A run's start and end always count. A threshold of 0 gives the totals' climb and descent to the last bit.
+- A window's length has to be finite and over 0. A limit, an allowance or a threshold has to be 0 or more, and may be infinite. If several are wrong, the first argument's fault is the one reported.
