@@ -1,6 +1,6 @@
 // Small surfaces that several tests use.
 
-import drape { Point, Point3, Surface, point, point3 }
+import drape { DrapedPath, Point, Point3, Surface, point, point3 }
 
 // Reads "0,0 4,0 4,4" as three points.
 pub fn points(text: Str) -> List<Point> { numbers(text).map(n => point(n[0], n[1])) }
@@ -25,4 +25,29 @@ pub fn pyramid() -> Surface {
 // The same, without its east face.
 pub fn broken_pyramid() -> Surface {
   Surface(points3("0,0,0 8,0,0 8,8,0 0,8,0 4,4,3"), [[0, 1, 4], [2, 3, 4], [3, 0, 4]])
+}
+
+// Ground from y = 0 to y = 10, that's straight between the (x, height) pairs of each run.
+pub fn strip_of(runs: [List<Point>]) -> Surface {
+  var vertices = List<Point3>(), triangles = List<[Int; 3]>()
+  for run in runs {
+    for i, pair in run {
+      at = vertices.size
+      vertices.extend([point3(pair.x, 0.0, pair.y), point3(pair.x, 10.0, pair.y)])
+      if i > 0 {
+        triangles.extend([[at - 2, at, at + 1], [at - 2, at + 1, at - 1]])
+      }
+    }
+  }
+
+  Surface(vertices, triangles)
+}
+
+// Reads "0,0 8,4 | 9,20 25,21" as two such runs.
+pub fn strip(text: Str) -> Surface { strip_of(text.split('|').map(run => points(run))) }
+
+// Follows y = 5 from a strip's first x to its last.
+pub fn along(text: Str) -> DrapedPath {
+  pairs = points(text.replace("|", ""))
+  strip(text).drape_path([point(pairs[0].x, 5.0), point(pairs[pairs.size - 1].x, 5.0)])
 }
