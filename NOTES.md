@@ -29,7 +29,7 @@ None.
 - A ring may pass through one of its own corners again, as long as it goes around each area at most once, and always the same way. So a bow tie is refused, whatever other rings are there.
 - A patch or a gap may have an extra vertex on a straight side, where something touches it.
 - A window lies within one run of ground. It may start anywhere and turn corners, but never wraps from a closed path's end to its start. Even a crack too thin to show in the distances ends a run.
-- Up and down count alike for the steepest window, and the first wins a tie. Grades that differ by no more than rounding can explain are a tie, as on a trail that comes back the way it went. Grades that differ in their first eight digits never are.
+- Up and down count alike for the steepest window, and the first wins a tie. Grades that differ by no more than rounding can explain are a tie, as on a trail that comes back the way it went. Grades that are over 1e-9 apart never are.
 - A window is steep if it rises or falls by more than the limit times its length, plus the allowance. With no allowance that compares the reported `grade` with the limit, so a rise of 29 in 100 equals a limit of 0.29.
 - Steep windows that overlap or touch are one stretch, whether they rise or fall. Within a run, ends whose distances agree to twelve digits touch.
 - A run is too short to judge if its end's distance less its start's, as reported, is under the window's length.

@@ -6,12 +6,13 @@
 
 pub module
 
-part surface, paths, path_rules, measures, climb, polygons, areas
+part surface, paths, path_rules, measures, climb, windows, polygons, areas
 
 import ./geometry/area { area_of }
 import ./geometry/bounds { Bounds }
 import ./geometry/exact { Exact }
 import ./geometry/face { Contact, Face }
+import ./geometry/peak { Peak }
 import ./geometry/plan { Segment, change }
 import ./geometry/region { Region, Tangled }
 import ./geometry/rings { shapes_of }

@@ -45,8 +45,8 @@ fn totals_of(parts: [Part]) -> Totals {
 // across a gap. The ground is straight from each sample to the next.
 pub fn DrapedPath.profile(self) -> List<List<Sample>> {
   var lines = List<List<Sample>>()
-  for run in runs_where(@parts, part => part is :piece(_)) {
-    pieces = pieces_of(@parts[run.first..run.end])
+  for run in @ground() {
+    pieces = @pieces_in(run)
     start = Sample { distance: pieces[0].start_distance, height: pieces[0].start.z }
     ends = pieces.map(piece => Sample { distance: piece.end_distance, height: piece.end.z })
     lines.push([start] + ends)
@@ -54,6 +54,11 @@ pub fn DrapedPath.profile(self) -> List<List<Sample>> {
 
   lines
 }
+
+// The unbroken runs of ground, in order.
+fn DrapedPath.ground(self) -> List<Run> { runs_where(@parts, part => part is :piece(_)) }
+
+fn DrapedPath.pieces_in(self, run: Run) -> List<Piece> { pieces_of(@parts[run.first..run.end]) }
 
 // A run of steep pieces, which are `parts[first..end]` of its path.
 pub data Stretch { first: Int, end: Int, start_distance: F64, end_distance: F64, totals: Totals }
