@@ -103,33 +103,33 @@ spec fn is_steep(part: Part, limit: F64) -> Bool {
   part is :piece(piece) and (piece.slope > limit or piece.slope < -limit)
 }
 
-// The parts numbered first..end.
+// The items numbered first..end.
 data Run { first: Int, end: Int }
 
-// Returns the longest runs of parts that pass a test, in order.
-fn runs_where(parts: [Part], passes: fn(Part) -> Bool) -> List<Run> {
-  claim every at, part in parts {
-    passes(part) == any run in result { run.first <= at < run.end }
+// Returns the longest runs of items that pass a test, in order.
+fn runs_where<T>(items: [T], passes: fn(T) -> Bool) -> List<Run> {
+  claim every at, item in items {
+    passes(item) == any run in result { run.first <= at < run.end }
   }
 
-  claim every run in result { 0 <= run.first < run.end <= parts.size }
+  claim every run in result { 0 <= run.first < run.end <= items.size }
   claim every i in 1..result.size { result[i - 1].end < result[i].first }
 
   var runs = List<Run>(), first = 0
-  for at, part in parts {
+  for at, item in items {
     invariant 0 <= first <= at
     invariant every run in runs { 0 <= run.first < run.end < first }
-    invariant every i in first..at { passes(parts[i]) }
+    invariant every i in first..at { passes(items[i]) }
     invariant every i in 0..first {
-      passes(parts[i]) == any run in runs { run.first <= i < run.end }
+      passes(items[i]) == any run in runs { run.first <= i < run.end }
     }
 
-    if not passes(part) {
+    if not passes(item) {
       if first < at { runs.push(Run { first, end: at }) }
       first = at + 1
     }
   }
 
-  if first < parts.size { runs.push(Run { first, end: parts.size }) }
+  if first < items.size { runs.push(Run { first, end: items.size }) }
   runs
 }
