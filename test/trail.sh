@@ -1,0 +1,7 @@
+#!/bin/sh
+# Fails if a window or a threshold takes more than seconds on a million pieces.
+set -e
+folder=$(mktemp -d)
+trap 'rm -r "$folder"' EXIT
+stet build bench/trail.stet -o "$folder/trail"
+"$folder/trail"
