@@ -16,6 +16,17 @@ BadThreshold is Shown {
 // summit counts if, going each way, the ground drops more than the threshold below it before rising
 // above it, and a hollow likewise.
 pub fn DrapedPath.climb_without_bumps(self, threshold: F64) -> Climb fails BadThreshold {
+  claim succeeds == (threshold >= 0.0)
+
+  // Leaving out bumps never adds to the totals, and a threshold of 0 leaves out nothing.
+  claim if succeeds {
+    not result.climb > @totals().climb and not result.descent > @totals().descent
+  }
+
+  claim if succeeds and threshold == 0.0 {
+    identical(result.climb, @totals().climb) and identical(result.descent, @totals().descent)
+  }
+
   if not threshold >= 0.0 { fail BadThreshold {} }
   totals = @totals()
   if threshold == 0.0 {

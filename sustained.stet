@@ -32,6 +32,18 @@ pub fn DrapedPath.sustained_steeper_than(
   window: F64,
   allowance: F64 = 0.0,
 ) -> Sustained fails BadLimit | BadWindow | BadAllowance {
+  claim succeeds == (limit >= 0.0 and 0.0 < window < F64.infinity() and allowance >= 0.0)
+
+  // Each run that's shorter than the window is listed, and nothing else is.
+  claim if succeeds {
+    identical(result.too_short, @ground().filter_map(run => short_run(@parts, run, window)))
+  }
+
+  // No rounding makes a stretch of ground that's nowhere over the limit.
+  claim if succeeds and (every part in @parts { is_within(part, limit) }) {
+    result.stretches.is_empty()
+  }
+
   if not limit >= 0.0 { fail BadLimit {} }
   check_window(window)
   if not allowance >= 0.0 { fail BadAllowance {} }
@@ -51,9 +63,25 @@ pub fn DrapedPath.sustained_steeper_than(
   Sustained { stretches, too_short }
 }
 
+spec fn is_within(part: Part, limit: F64) -> Bool {
+  if part is :piece(piece) { -limit <= piece.slope <= limit } else { true }
+}
+
+spec fn short_run(parts: [Part], run: Run, length: F64) -> ShortRun? {
+  start_distance = (try parts.get(run.first)).start_distance()
+  end_distance = (try parts.get(run.end - 1)).end_distance()
+  if end_distance - start_distance >= length {
+    none
+  } else {
+    ShortRun { start_distance, end_distance }
+  }
+}
+
 // The greatest grade that isn't steep. It's divided last, as a window's is, so that a rise which
 // equals what's allowed rounds to the same grade.
 fn cutoff_grade(limit: F64, length: F64, allowance: F64) -> F64 {
+  claim not result < limit
+
   if allowance == 0.0 { limit } else { max(limit, (limit * length + allowance) / length) }
 }
 
@@ -61,6 +89,10 @@ fn cutoff_grade(limit: F64, length: F64, allowance: F64) -> F64 {
 data Extent { first: Int, end: Int, start_distance: F64, end_distance: F64 }
 
 fn stretches_along(pieces: [Piece], length: F64, cutoff: F64) -> List<SustainedStretch> {
+  claim if not result.is_empty() {
+    any piece in pieces { not piece.slope.abs() <= cutoff }
+  }
+
   stops = stops_along(pieces, length)
   extents_of(stops, cutoff).map(extent => {
     // Its ends are on the way to the stops on each side, and so in those stops' outer pieces.
@@ -84,8 +116,27 @@ fn stretches_along(pieces: [Piece], length: F64, cutoff: F64) -> List<SustainedS
 // Two steep stops in a row are always in one stretch. If their grades differ at all, their windows
 // overlap or touch, so it doesn't matter whether the grade passes through 0 on the way.
 fn extents_of(stops: [Stop], cutoff: F64) -> List<Extent> {
+  // Each steep stop is in an extent, and each extent begins and ends with a steep stop.
+  claim every at, stop in stops {
+    if stop.steepness() > cutoff {
+      any extent in result { extent.first <= at < extent.end }
+    }
+  }
+
+  claim every extent in result { has_steep_ends(extent, stops, cutoff) }
+  claim are_apart(result)
+
   var extents = List<Extent>()
-  for run in runs_where(stops, stop => stop.steepness() > cutoff) {
+  runs = runs_where(stops, stop => stop.steepness() > cutoff)
+  for done, run in runs {
+    invariant if done == 0 { extents.is_empty() } else { extents.last()?.end == runs[done - 1].end }
+    invariant every earlier in runs[..done] {
+      any extent in extents { extent.first <= earlier.first and earlier.end <= extent.end }
+    }
+
+    invariant every extent in extents { has_steep_ends(extent, stops, cutoff) }
+    invariant are_apart(extents)
+
     start_distance = last_steep(stops, run.first, run.first - 1, cutoff).start_distance
     end_distance = last_steep(stops, run.end - 1, run.end, cutoff).end_distance
     if edit extents.last() is some(before) and reaches(before.end_distance, start_distance) {
@@ -97,6 +148,20 @@ fn extents_of(stops: [Stop], cutoff: F64) -> List<Extent> {
   }
 
   extents
+}
+
+spec fn has_steep_ends(extent: Extent, stops: [Stop], cutoff: F64) -> Bool {
+  0 <= extent.first < extent.end <= stops.size
+    and stops[extent.first].steepness() > cutoff
+    and stops[extent.end - 1].steepness() > cutoff
+}
+
+// They're in order, and no two share a stop or could be joined.
+spec fn are_apart(extents: [Extent]) -> Bool {
+  every i in 1..extents.size {
+    extents[i - 1].end < extents[i].first
+      and not reaches(extents[i - 1].end_distance, extents[i].start_distance)
+  }
 }
 
 // Ends that touch may have been rounded apart.

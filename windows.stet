@@ -15,6 +15,8 @@ BadWindow is Shown {
 
 // Returns the first of the steepest windows, up or down, or none if no run of ground is that long.
 pub fn DrapedPath.steepest_window(self, length: F64) -> Window? fails BadWindow {
+  claim succeeds == (0.0 < length < F64.infinity())
+
   check_window(length)
   steepest_of(@ground().flat_map(run => stops_along(@pieces_in(run), length)))
 }
@@ -36,16 +38,29 @@ type Slider { pieces: [Piece], length: F64, uphill: Peak, downhill: Peak }
 // Returns a run's stops in order. From each to the next, a sliding window's grade changes at a
 // steady rate, so the stops say all there is to know about the windows between them.
 fn stops_along(pieces: [Piece], length: F64) -> List<Stop> {
+  claim every stop in result { is_borne_out(stop, pieces) }
+
+  // A run that's long enough is judged right up to its end.
+  claim if pieces.last() is some(end) and end.end_distance - pieces[0].start_distance >= length {
+    result.last() is some(stop) and stop.last == pieces.size - 1
+  }
+
   var stops = List<Stop>(), slider = Slider { pieces, length, uphill: Peak(), downhill: Peak() }
 
   // The window's start has reached this many pieces.
   var reached = 0
   for last, piece in pieces {
+    invariant identical(slider.pieces, pieces)
+    invariant every stop in stops { is_borne_out(stop, pieces) }
+
     slider.uphill.add(last, piece.slope)
     slider.downhill.add(last, -piece.slope)
 
     // Comparing differences keeps a length that would be lost if it were added to a distance.
     while reached <= last and piece.end_distance - pieces[reached].start_distance >= length {
+      invariant identical(slider.pieces, pieces)
+      invariant every stop in stops { is_borne_out(stop, pieces) }
+
       stops.push(slider.stop(window_from(pieces[reached], piece, length), reached, last))
       reached += 1
     }
@@ -79,9 +94,13 @@ fn window_until(first: Piece, last: Piece, length: F64) -> Window {
 }
 
 fn Slider.stop(edit self, window: Window, first: Int, last: Int) -> Stop {
+  claim is_borne_out(result, @pieces)
+
   // The true grade is an average of the pieces' slopes. Holding the rounded one between them keeps
   // a ramp that's at a limit from going over it.
-  (least, most) = (-@downhill.since(first), @uphill.since(first))
+  inside = @pieces[first..=last]
+  least = inside[@downhill.since(first) - first].slope
+  most = inside[@uphill.since(first) - first].slope
   grade = window.grade.clamp(least, most)
 
   // Each vertex is rounded once, and the distances once more for each segment.
@@ -91,6 +110,12 @@ fn Slider.stop(edit self, window: Window, first: Int, last: Int) -> Stop {
   size = start.start.z.abs() + end.end.z.abs() + max(most, -least) * plan_size
   doubt = if least == most { 0.0 } else { min(1e-15 * size / @length, max_doubt) }
   Stop { window: Window { ..window, grade }, first, last, doubt }
+}
+
+// A stop lies within its run, and is no steeper than the steepest of its own pieces.
+spec fn is_borne_out(stop: Stop, pieces: [Piece]) -> Bool {
+  0 <= stop.first <= stop.last < pieces.size
+    and any i in stop.first..=stop.last { not stop.window.grade.abs() > pieces[i].slope.abs() }
 }
 
 // A tie mustn't be settled by rounding, which could move the answer to the far end of the path.

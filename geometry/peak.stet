@@ -1,4 +1,4 @@
-// The greatest value in a range that slides forward over a list, in constant time on average.
+// Finds the greatest value in a range that slides forward over a list, in constant time on average.
 
 data Entry { number: Int, value: F64 }
 
@@ -13,8 +13,8 @@ pub fn Peak.add(edit self, number: Int, value: F64) {
   @entries.push_back(Entry { number, value })
 }
 
-// Returns the greatest of the values numbered `first` or later, and forgets the earlier ones.
-pub fn Peak.since(edit self, first: Int) -> F64 {
+// Returns the number of the greatest value from `first` on, and forgets the earlier ones.
+pub fn Peak.since(edit self, first: Int) -> Int {
   while @entries[0].number < first { @entries.pop_front() }
-  @entries[0].value
+  @entries[0].number
 }

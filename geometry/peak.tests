@@ -4,6 +4,6 @@ test "the peak is the greatest value in the range" (steps: List<(i8, u8)>) {
     values.push(F64(value))
     peak.add(number, F64(value))
     first = min(first + advance % 3, number)
-    expect peak.since(first) == values[first..].max()
+    expect peak.since(first) >= first and values[peak.since(first)] == values[first..].max()
   }
 }
