@@ -44,6 +44,27 @@ test "a wild path is still unbroken from its first point to its last" (seed: Int
   expect reached == corners[3]
 }
 
+test "a wild path's stretches are in order and on the ground, for a window of any size" (
+  seed: Int,
+) {
+  var rng = random.new(seed), reached = 0.0
+  corners = [point(-1.0, 3.0), wild_point(edit rng), wild_point(edit rng), wild_point(edit rng)]
+  path = broken_pyramid().drape_path(corners)
+  length = (1.0 + rng.float()).ldexp(rng.between(each(-1074, -60, -2), 2))
+  found = path.sustained_steeper_than(0.3, length)
+  steepest = path.steepest_window(length)
+  expect (steepest is none) == (found.too_short.size == path.profile().size)
+  expect found.stretches.is_empty() == ((steepest?.grade.abs() else 0.0) <= 0.3)
+  for stretch in found.stretches {
+    (from, to, window) = (stretch.start_distance, stretch.end_distance, stretch.steepest_window)
+    expect reached <= from <= window.start_distance <= window.end_distance <= to
+    expect 0.3 < window.grade.abs() <= (stretch.totals.steepest else 0.0)
+    expect 0.0 <= stretch.start.z <= 3.0 and 0.0 <= stretch.end.z <= 3.0
+    expect path.gaps().all(gap => gap.end_distance <= from or to <= gap.start_distance)
+    reached = to
+  }
+}
+
 test "a step has the ground's slope, however short it is" {
   step = each(5e-324, 1e-320, 1e-308, 0.25)
   start = each(point(0.0, 0.0), point(step, 3.0 * step))

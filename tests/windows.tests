@@ -1,6 +1,6 @@
 import drape { BadWindow, DrapedPath, point }
 import random
-import ./samples { along, points, pyramid, strip }
+import ./samples { along, points, pyramid, strip, strip_of }
 import ./worlds { any_route, any_world }
 
 fn steepest(path: DrapedPath, length: F64) -> (F64, F64, F64)? {
@@ -54,6 +54,16 @@ test "the way out wins its tie with the way back" (seed: Int) {
   if steepest(surface.drape_path(out + out.reversed()), 0.1 + 9.0 * rng.float()) is some(found) {
     expect (found.0 + found.1) / 2.0 <= turn + 1e-9
   }
+}
+
+test "the way out wins at survey coordinates too, on a trail of many short segments" (seed: Int) {
+  var rng = random.new(seed)
+  east = each(0.0, 500_000.0)
+  ground = strip_of([List.filled_by(21, i => point(east + F64(i), 800.0 + 0.1 * rng.float()))])
+  out = List.filled_by(50, i => point(east + 0.4 * F64(i), 5.0 + 0.1 * rng.float()))
+  turn = ground.drape_path(out).totals().plan_length
+  found = steepest(ground.drape_path(out + out.reversed()), 10.0) else panic("a window fits")
+  expect (found.0 + found.1) / 2.0 <= turn + 1e-9
 }
 
 test "a later window wins if it's steeper by more than rounding" {
