@@ -32,6 +32,7 @@ None.
 - Up and down count alike for the steepest window, and the first wins a tie. Grades that differ by no more than rounding can explain are a tie, as on a trail that comes back the way it went. Grades that are over 1e-9 apart never are.
 - A window is steep if it rises or falls by more than the limit times its length, plus the allowance. With no allowance that compares the reported `grade` with the limit, so a rise of 29 in 100 equals a limit of 0.29.
 - Steep windows that overlap or touch are one stretch, whether they rise or fall. Within a run, ends whose distances agree to twelve digits touch.
+- If a piece is too short to show in the distances, a stretch that ends partway along it has all of it.
 - A run is too short to judge if its end's distance less its start's, as reported, is under the window's length.
 - A summit counts toward the climb if, each way within its run, the ground drops more than the threshold below it before rising above it, and a hollow likewise. A run's start and end always count. A threshold of 0 gives the totals' climb and descent to the last bit.
 - A window's length has to be finite and over 0. A limit, an allowance or a threshold has to be 0 or more, and may be infinite. If several are wrong, the first argument's fault is the one reported.

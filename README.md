@@ -43,18 +43,60 @@ demo/main.stet is a longer example.
 | `path.totals()` | Plan length, surface length, gap length, climb, descent and the steepest slope. |
 | `path.profile()` | Heights by distance, as one line for each unbroken run of ground. |
 | `path.steeper_than(limit)` | The stretches that rise or fall more steeply than the limit, each with its own totals. |
+| `path.steepest_window(length)` | The two distances and the grade of the steepest window of that length, up or down, or none if no window fits. The first wins a tie. |
+| `path.sustained_steeper_than(limit, window, allowance)` | The `stretches` that steep windows make up, each with its two distances, its two 3D ends, its totals and its steepest window. With them come the runs of ground that are `too_short` to judge. The allowance is 0 if you leave it out. |
+| `path.climb_without_bumps(threshold)` | Climb and descent, counting just the summits and hollows that stand out by more than the threshold on both sides. |
 | `surface.drape_polygon(polygon)` | A field of 3D `patches`, each in one triangle, and flat `gaps`. The polygon may be concave and have holes, and so may they. It fails if rings cross or run along each other. |
 | `field.areas()` | Plan area, surface area and gap area. |
 | `field.steeper_than(limit)` | The patches whose triangles are steeper than the limit. |
 
 All three axes have the same unit, so project longitudes and latitudes first. A slope is rise over run: 0.1 is a 10% grade. Coordinates have to be within ±1e100, which keeps areas from overflowing.
 
+## Grade over a distance, and climb without the bumps
+On a noisy survey, single pieces are often steep, and every bump adds to the climb. For a standard such as "no more than 10% over any 10 m", judge windows instead. A window is any part of the path of one length on the flat map, within one unbroken run of ground. Its grade is its end's height less its start's, over that length.
+
+```stet
+import local/drape { Surface, point, point3 }
+
+fn main() {
+  // A strip of ground with a 50 cm bump, and then a 25% slope.
+  heights = [(0.0, 0.0), (4.0, 0.0), (5.0, 0.5), (6.0, 0.0), (20.0, 0.0), (40.0, 5.0), (60.0, 5.0)]
+  vertices = heights.flat_map(((x, z)) => [point3(x, 0.0, z), point3(x, 10.0, z)])
+  strip = Surface(vertices, List.filled_by(vertices.size - 2, i => [i, i + 1, i + 2]))
+  trail = strip.drape_path([point(0.0, 5.0), point(60.0, 5.0)])
+
+  if trail.steepest_window(10.0) is some(window) {
+    Console.print("{window.grade} from {window.start_distance} m")  // 0.25 from 20 m
+  }
+
+  // No more than 10% over any 10 m, allowing 25 cm for survey error.
+  found = trail.sustained_steeper_than(0.1, window: 10.0, allowance: 0.25)
+  for stretch in found.stretches {
+    Console.print("{stretch.start_distance} m to {stretch.end_distance} m")  // 15 m to 45 m
+  }
+
+  // A trail with no stretches has only passed if there are none of these either.
+  for run in found.too_short {
+    Console.print("can't judge {run.start_distance} m to {run.end_distance} m")
+  }
+
+  climb = trail.climb_without_bumps(1.0).climb
+  Console.print("{climb} m, not {trail.totals().climb} m")  // 5 m, not 5.5 m
+}
+```
+
+A window is steep if it rises or falls by more than the limit times its length, plus the allowance. Steep windows that overlap or touch make one stretch. A bad number fails with `BadWindow`, `BadLimit`, `BadAllowance` or `BadThreshold`.
+
+**Decimal heights can put a ramp that was built to the limit a hair over it.** As F64s, 100.1 and 100.7 are slightly more than 0.6 apart, so 12 m between them is over 5%. A small allowance, such as 0.001, cures that.
+
 ## Exactness
 There's no tolerance to set. Which triangle a stretch is on is decided exactly, for the F64s that you pass, and each coordinate and slope that comes out is the nearest F64 to the true one. So:
 - A rounded vertex may be a hair off its edge, so where the ground ends, `height_at` may find none under it.
-- A line that misses a corner by a hair has a tiny piece there, whose ends may round to the same point. Use a piece's `slope`, and don't divide its rise by its length. Likewise, a sliver of a patch or a gap may round to no area, and `drape_polygon` may refuse a gap that you pass back to it.
+- A line that misses a corner by a hair has a tiny piece there, whose ends may round to the same point. Use a piece's `slope`, and don't divide its rise by its length. Likewise, a sliver of a patch or a gap may round to no area, and `drape_polygon` may refuse such a gap if you pass it back. A large gap with a hair-thin tail may also be refused.
 - Areas are those of the rounded vertices, to nine digits however thin the shape is, and are never negative.
 - A crack in the surface is a gap, however thin it is.
+
+Windows and sustained stretches are worked out from those rounded pieces, so their figures may be off in the last digits. That never makes a window steep when none of its pieces is over the limit. Grades that differ only by rounding count as a tie, and stretches that only rounding parts are joined.
 
 ## What's proved, and what's tested
 The proofs are about calls that return. None of them covers the geometry: the exact arithmetic, which side of a line a point is on, the order of crossings, the search for nearby triangles, or how a height or a slope is worked out.
@@ -67,6 +109,9 @@ The proofs are about calls that return. None of them covers the geometry: the ex
 | `drape_path`, on the ground | Given where each triangle's ground starts and ends along a segment, the walk takes each stretch once, even on a shared edge. A piece is within the triangle that it names, with that triangle's slope and heights, except that its start may be the end of the piece before. A gap is on none of the triangles that were found. | Finding those triangles, and where they start and end. Which one gets a shared edge. |
 | `drape_polygon` | Patches are in the order of their triangles. Each has its triangle's slope, and every vertex has that triangle's height for its position before rounding. | That patches stay inside their triangles, and with the gaps make up the polygon. That gaps have no ground. Which polygons are refused. |
 | `steeper_than` | A path's stretches hold every piece whose slope is over the limit and nothing else, and no two overlap or could be joined. A polygon's steep patches are just those whose slope is over the limit. A limit is refused just if it's negative or NaN. | A stretch's distances and totals. |
+| `steepest_window` | A length is refused just if it isn't finite and over 0. | The window that it gives, ties, and when it gives none. |
+| `sustained_steeper_than` | It fails just if one of its numbers is bad. `too_short` has every run of ground that's shorter than the window, and nothing else. A path with no piece over the limit has no stretch. Of the windows that were found with an end at a vertex, none is steeper than its own steepest piece, and each steep one is counted in a stretch. | Finding those windows, and their grades. Where stretches begin and end, on which it rests that they hold every steep window and nothing else, and never cross a gap. Their points, totals and steepest windows. Which failure is given. |
+| `climb_without_bumps` | A threshold is refused just if it's negative or NaN. At 0 the climb and descent are those of `totals`, and they're never more. | Which summits and hollows count. That climb less descent stays the same, up to rounding, and that a larger threshold never gives more climb. |
 | `totals`, `profile`, `areas` | Nothing. | All of it. |
 
 Besides examples, the tests compare the package with independent models, on random terrain with holes:
@@ -75,6 +120,7 @@ Besides examples, the tests compare the package with independent models, on rand
 - Slopes are the nearest F64s to a model's in big integers, and thin shapes' areas match whole numbers to nine digits.
 - Exact models say which surfaces and polygons are valid, and the package has to accept just those.
 - Totals, stretches and profiles are worked out again from a path's parts.
+- Windows and sustained stretches match a whole-number model on strips of ground, and are checked against sampled windows elsewhere. Climb without the bumps matches a model that looks both ways from every vertex of a strip.
 
 These use coordinates on or near a small lattice, some at very large and small scales. Slopes aside, coordinates of wildly mixed sizes only get looser checks, such as that the parts add up, and so do large surfaces.
 
@@ -88,6 +134,8 @@ bench/main.stet measured these on one core, with 2 million triangles, in about 6
 | Checking and indexing the surface | 1.5 s |
 | A path of a million points | 3.4 s |
 | A polygon of 100,000 points, over 1.3 million triangles | 2.6 s |
+
+On a path of a million pieces, the steepest window, the sustained stretches and the climb without the bumps each take about half a second or less, whatever the window or the threshold. test/trail.sh times them.
 
 test/growth.sh checks that the time grows about in step with the size, for long corridors and for many holes or islands. These are known to take quadratic time:
 - Thousands of long, thin triangles or edges that lie side by side at a slant to the axes. A path of 10,000 points over 20,000 such triangles took 8 s.
