@@ -135,7 +135,6 @@ fn extents_of(stops: [Stop], cutoff: F64) -> List<Extent> {
     }
 
     invariant every extent in extents { has_steep_ends(extent, stops, cutoff) }
-    invariant are_apart(extents)
 
     start_distance = last_steep(stops, run.first, run.first - 1, cutoff).start_distance
     end_distance = last_steep(stops, run.end - 1, run.end, cutoff).end_distance

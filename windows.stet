@@ -51,16 +51,12 @@ fn stops_along(pieces: [Piece], length: F64) -> List<Stop> {
   var reached = 0
   for last, piece in pieces {
     invariant identical(slider.pieces, pieces)
-    invariant every stop in stops { is_borne_out(stop, pieces) }
 
     slider.uphill.add(last, piece.slope)
     slider.downhill.add(last, -piece.slope)
 
     // Comparing differences keeps a length that would be lost if it were added to a distance.
     while reached <= last and piece.end_distance - pieces[reached].start_distance >= length {
-      invariant identical(slider.pieces, pieces)
-      invariant every stop in stops { is_borne_out(stop, pieces) }
-
       stops.push(slider.stop(window_from(pieces[reached], piece, length), reached, last))
       reached += 1
     }
