@@ -96,7 +96,7 @@ There's no tolerance to set. Which triangle a stretch is on is decided exactly, 
 - Areas are those of the rounded vertices, to nine digits however thin the shape is, and are never negative.
 - A crack in the surface is a gap, however thin it is.
 
-Windows and sustained stretches are worked out from those rounded pieces, so their figures may be off in the last digits. That never makes a window steep when none of its pieces is over the limit. Grades that differ only by rounding count as a tie, and stretches that only rounding parts are joined.
+Windows and sustained stretches are worked out from those rounded pieces, so their figures may be off in the last digits. That never makes a window steep when none of its pieces is over the limit. Grades that differ only by rounding count as a tie, and stretches whose ends agree to twelve digits count as touching.
 
 ## What's proved, and what's tested
 The proofs are about calls that return. None of them covers the geometry: the exact arithmetic, which side of a line a point is on, the order of crossings, the search for nearby triangles, or how a height or a slope is worked out.
@@ -110,7 +110,7 @@ The proofs are about calls that return. None of them covers the geometry: the ex
 | `drape_polygon` | Patches are in the order of their triangles. Each has its triangle's slope, and every vertex has that triangle's height for its position before rounding. | That patches stay inside their triangles, and with the gaps make up the polygon. That gaps have no ground. Which polygons are refused. |
 | `steeper_than` | A path's stretches hold every piece whose slope is over the limit and nothing else, and no two overlap or could be joined. A polygon's steep patches are just those whose slope is over the limit. A limit is refused just if it's negative or NaN. | A stretch's distances and totals. |
 | `steepest_window` | A length is refused just if it isn't finite and over 0. | The window that it gives, ties, and when it gives none. |
-| `sustained_steeper_than` | It fails just if one of its numbers is bad. `too_short` has every run of ground that's shorter than the window, and nothing else. A path with no piece over the limit has no stretch. Of the windows that were found with an end at a vertex, none is steeper than its own steepest piece, and each steep one is counted in a stretch. | Finding those windows, and their grades. Where stretches begin and end, on which it rests that they hold every steep window and nothing else, and never cross a gap. Their points, totals and steepest windows. Which failure is given. |
+| `sustained_steeper_than` | It fails just if one of its numbers is bad. `too_short` has every run of ground that's shorter than the window, and nothing else. A path with no piece over the limit has no stretch. Of the windows that were found with an end at a vertex, none is steeper than its own steepest piece, and grouping them loses no steep one. | Finding those windows, their pieces and their grades. Making each group a stretch, with the right ends, on which it rests that stretches hold every steep window and nothing else, and never cross a gap. Their points, totals and steepest windows. Which failure is given. |
 | `climb_without_bumps` | A threshold is refused just if it's negative or NaN. At 0 the climb and descent are those of `totals`, and they're never more. | Which summits and hollows count. That climb less descent stays the same, up to rounding, and that a larger threshold never gives more climb. |
 | `totals`, `profile`, `areas` | Nothing. | All of it. |
 
