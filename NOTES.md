@@ -1,7 +1,8 @@
 # Notes
 
 ## Open questions
-None.
+- The ticket for stations doesn't mention gaps. Following rules 4 and 9, a station in a gap has its position and no height, and a row has no grade if there's a gap anywhere since the row before, even when both have heights. Is that what a crew needs?
+- Where a path only touches ground at a point, as when it starts on the rim and heads outward, it has no piece. So a station there has no height, though `height_at` gives one. Should a draped path remember such points?
 
 ## Rules that must always hold
 1. Seen from above, my pieces and gaps make up exactly the line or polygon that I drew, with nothing lost, added or doubled.
@@ -14,6 +15,8 @@ None.
 8. Rounding may move a figure in its last digits, but never makes a window steep when none of its pieces is over the limit.
 9. Nothing is measured across a gap, and ground that's too short to judge is never passed in silence.
 10. At every threshold, climb less descent is the same, and a larger threshold never gives more climb.
+11. Every station is on my path, at its distance, and the table skips none and repeats none.
+12. A row and a single station at the same distance agree exactly.
 
 ## Other rules
 - Every sliver of a gap is reported, even one whose rounded corners run together, and a surface with a cliff or an overhang is refused.
@@ -36,3 +39,8 @@ None.
 - A run is too short to judge if its end's distance less its start's, as reported, is under the window's length.
 - A summit counts toward the climb if, each way within its run, the ground drops more than the threshold below it before rising above it, and a hollow likewise. A run's start and end always count. A threshold of 0 gives the totals' climb and descent to the last bit.
 - A window's length has to be finite and over 0. A limit, an allowance or a threshold has to be 0 or more, and may be infinite. If several are wrong, the first argument's fault is the one reported.
+- A station has a height just if a piece reaches its distance, as reported, so the two ends of a gap have the ground's. A station in a gap is still given, and still has its row.
+- If several pieces reach a station's distance, as on the two sides of a crack too thin to show in the distances, it's at the first place on them. But a path that ends on ground has its last station at its very end.
+- A row's grade is its height less the row before's, over the difference in their distances. It has none if there's a gap between the two, however thin.
+- A table has rows at 0, at each whole multiple of the spacing, and at the path's end. A multiple is left out if it's short of the end by no more than 1e-12 of itself, which is what twelve digits means for stretches too.
+- A station's distance has to be from 0 to the last part's `end_distance`, with no allowance for rounding. A spacing has to be finite and over 0, and may make ten million rows, counting both ends, but no more.
