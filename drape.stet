@@ -6,7 +6,7 @@
 
 pub module
 
-part surface, paths, path_rules, measures, climb, windows, sustained, polygons, areas
+part surface, paths, path_rules, measures, climb, windows, sustained, stations, polygons, areas
 
 import ./geometry/area { area_of }
 import ./geometry/bounds { Bounds }
