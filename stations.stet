@@ -60,3 +60,64 @@ fn DrapedPath.station_in(self, number: Int, distance: F64) -> Station {
     }
   }
 }
+
+// A row of a table of stations. Its grade is from the row before, and is negative going downhill.
+// The first row has none, and nor has one with any gap between it and the row before.
+pub data StationRow { station: Station, grade: F64? }
+
+const max_rows = 10_000_000
+
+// A spacing wasn't finite and over 0, or would have made too many rows.
+pub data BadSpacing { spacing: F64 }
+
+BadSpacing is Shown {
+  fn text(self) -> Text {
+    "a spacing has to be finite and over 0, and make at most ten million rows, unlike {@spacing}"
+  }
+}
+
+// Returns a row for the station at 0, at each whole multiple of the spacing, and at the path's end.
+pub fn DrapedPath.stations_every(self, spacing: F64) -> List<StationRow> fails BadSpacing {
+  distances = table_distances(@length(), spacing)
+  var rows = List<StationRow>(), reached = 0
+  if @parts.is_empty() { return rows }
+
+  rows.reserve(distances.size)
+  for distance in distances {
+    number = @part_at(distance)
+    station = @station_in(number, distance)
+    is_unbroken = @parts[reached..=number].all(part => part is :piece(_))
+    grade = if is_unbroken and rows.last() is some(before) {
+      station.grade_from(before.station)
+    } else {
+      none
+    }
+
+    rows.push(StationRow { station, grade })
+    reached = number
+  }
+
+  rows
+}
+
+// Each multiple is worked out afresh, since adding up the spacing would add up its rounding too.
+fn table_distances(length: F64, spacing: F64) -> List<F64> fails BadSpacing {
+  // The end takes a row, so the multiple numbered max_rows - 1 would be one too many.
+  if not 0.0 < spacing < F64.infinity() or not reaches(F64(max_rows - 1) * spacing, length) {
+    fail BadSpacing { spacing }
+  }
+
+  var distances = List<F64>()
+  loop {
+    multiple = F64(distances.size) * spacing
+    if reaches(multiple, length) { break }
+    distances.push(multiple)
+  }
+
+  distances.push(length)
+  distances
+}
+
+fn Station.grade_from(self, before: Station) -> F64? {
+  ((try @height) - (try before.height)) / (@distance - before.distance)
+}
