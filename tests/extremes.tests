@@ -65,6 +65,31 @@ test "a wild path's stretches are in order and on the ground, for a window of an
   }
 }
 
+test "a wild path's table is in order, and has heights and grades only on the ground" (seed: Int) {
+  var rng = random.new(seed)
+  corners = [point(-1.0, 3.0), wild_point(edit rng), wild_point(edit rng), wild_point(edit rng)]
+  path = broken_pyramid().drape_path(corners)
+  for part in path.parts {
+    // This spacing puts a row on the part's end, which slivers may share.
+    rows = path.stations_every(
+      max(part.end_distance(), (path.parts.last()?.end_distance() else 0.0) / 64.0)
+    )
+    expect rows[0].station.position == corners[0]
+    for i in 1..rows.size {
+      (from, station) = (rows[i - 1].station.distance, rows[i].station)
+      to = station.distance
+      expect from < to and station == path.station_at(to)
+      expect (station.height is not none)
+        == path.pieces().any(piece => piece.start_distance <= to <= piece.end_distance)
+      if station.height is some(height) { expect 0.0 <= height <= 3.0 }
+      if rows[i].grade is some(grade) {
+        expect grade.abs() <= 0.76
+        expect path.gaps().all(gap => gap.end_distance <= from or to <= gap.start_distance)
+      }
+    }
+  }
+}
+
 test "a step has the ground's slope, however short it is" {
   step = each(5e-324, 1e-320, 1e-308, 0.25)
   start = each(point(0.0, 0.0), point(step, 3.0 * step))
