@@ -1,5 +1,5 @@
 #!/bin/sh
-# Fails if a window or a threshold takes more than seconds on a million pieces.
+# Fails if a window, a threshold or staking out takes more than seconds on a million pieces.
 set -e
 folder=$(mktemp -d)
 trap 'rm -r "$folder"' EXIT
