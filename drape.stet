@@ -6,7 +6,17 @@
 
 pub module
 
-part surface, paths, path_rules, measures, climb, windows, sustained, stations, polygons, areas
+part surface
+part paths
+part path_rules
+part measures
+part climb
+part windows
+part sustained
+part stations
+part station_rules
+part polygons
+part areas
 
 import ./geometry/area { area_of }
 import ./geometry/bounds { Bounds }

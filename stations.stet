@@ -16,6 +16,14 @@ BadDistance is Shown {
 
 // Returns the station at a distance from the path's start, as measured on the flat map.
 pub fn DrapedPath.station_at(self, distance: F64) -> Station fails BadDistance {
+  claim succeeds == (@parts.last() is some(last) and 0.0 <= distance <= last.end_distance())
+  claim if succeeds { identical(result.distance, distance) }
+
+  // Missing ground is never given a height, and ground that's there always is.
+  claim if succeeds and are_in_order(@parts) {
+    (result.height is not none) == any part in @parts { part is :piece(_) and part.spans(distance) }
+  }
+
   if @parts.is_empty() or not 0.0 <= distance <= @length() { fail BadDistance { distance } }
   @station_in(@part_at(distance), distance)
 }
@@ -25,6 +33,13 @@ fn DrapedPath.length(self) -> F64 { @parts.last()?.end_distance() else 0.0 }
 // Returns the number of the part that a station is in. Several reach its distance where they meet,
 // or are too short to show in the distances, and then a piece comes before any gap.
 fn DrapedPath.part_at(self, distance: F64) -> Int {
+  claim if are_in_order(@parts) and not @parts.is_empty() and 0.0 <= distance <= @length() {
+    @parts.get(result) is some(found)
+      and found.spans(distance)
+      and (found is :piece(_)
+        or every part in @parts { part is :gap(_) or not part.spans(distance) })
+  }
+
   if distance == @length() and @parts.last() is some(:piece(_)) { return @parts.size - 1 }
 
   first = @parts.partition_point(part => part.end_distance() < distance)
@@ -78,12 +93,46 @@ BadSpacing is Shown {
 
 // Returns a row for the station at 0, at each whole multiple of the spacing, and at the path's end.
 pub fn DrapedPath.stations_every(self, spacing: F64) -> List<StationRow> fails BadSpacing {
+  claim succeeds == is_good_spacing(spacing, @length())
+  claim if succeeds { result.size <= 10_000_000 }
+
+  // No station is skipped, and the end isn't listed twice.
+  claim if succeeds and not @parts.is_empty() {
+    are_paced(result.map(row => row.station.distance), spacing, @length())
+  }
+
+  // A row and a single station at the same distance agree exactly.
+  claim if succeeds and are_in_order(@parts) {
+    every row in result { identical(row.station, @station_at(row.station.distance)) }
+  }
+
+  // Nothing is measured across a gap.
+  claim if succeeds and are_in_order(@parts) {
+    every i, row in result {
+      if row.grade is not none {
+        i > 0 and is_clear(@parts, result[i - 1].station.distance, row.station.distance)
+      }
+    }
+  }
+
   distances = table_distances(@length(), spacing)
   var rows = List<StationRow>(), reached = 0
   if @parts.is_empty() { return rows }
 
   rows.reserve(distances.size)
-  for distance in distances {
+  for done, distance in distances {
+    invariant rows.size == done
+    invariant every i in 0..done { identical(rows[i].station.distance, distances[i]) }
+    invariant if are_in_order(@parts) and done > 0 {
+      @parts.get(reached) is some(part) and part.spans(distances[done - 1])
+    }
+
+    invariant if are_in_order(@parts) {
+      every i in 0..done {
+        if rows[i].grade is not none { i > 0 and is_clear(@parts, distances[i - 1], distances[i]) }
+      }
+    }
+
     number = @part_at(distance)
     station = @station_in(number, distance)
     is_unbroken = @parts[reached..=number].all(part => part is :piece(_))
@@ -102,6 +151,12 @@ pub fn DrapedPath.stations_every(self, spacing: F64) -> List<StationRow> fails B
 
 // Each multiple is worked out afresh, since adding up the spacing would add up its rounding too.
 fn table_distances(length: F64, spacing: F64) -> List<F64> fails BadSpacing {
+  claim succeeds == is_good_spacing(spacing, length)
+  claim if succeeds { are_paced(result, spacing, length) }
+  claim if succeeds and length >= 0.0 {
+    every distance in result { 0.0 <= distance <= length }
+  }
+
   // The end takes a row, so the multiple numbered max_rows - 1 would be one too many.
   if not 0.0 < spacing < F64.infinity() or not reaches(F64(max_rows - 1) * spacing, length) {
     fail BadSpacing { spacing }
@@ -109,6 +164,8 @@ fn table_distances(length: F64, spacing: F64) -> List<F64> fails BadSpacing {
 
   var distances = List<F64>()
   loop {
+    invariant distances.size < max_rows
+
     multiple = F64(distances.size) * spacing
     if reaches(multiple, length) { break }
     distances.push(multiple)

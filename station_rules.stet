@@ -1,0 +1,42 @@
+// The words that the claims about stations use.
+
+part of drape
+
+// The distances start at 0, run on from each part to the next, and never go back. That a draped
+// path's do is partly proved, and partly only tested.
+spec fn are_in_order(parts: [Part]) -> Bool {
+  (if parts.first() is some(first) { first.start_distance() == 0.0 } else { true })
+    and (every i in 1..parts.size { parts[i - 1].end_distance() == parts[i].start_distance() })
+    and (every part in parts { part.start_distance() <= part.end_distance() })
+    and every j in 0..parts.size {
+      every i in 0..j { parts[i].end_distance() <= parts[j].start_distance() }
+    }
+}
+
+spec fn Part.spans(self, distance: F64) -> Bool { @start_distance() <= distance <= @end_distance() }
+
+// Ten million rows have the multiples from 0 to 9,999,998, and then the end.
+spec fn is_good_spacing(spacing: F64, length: F64) -> Bool {
+  0.0 < spacing < F64.infinity() and is_left_out(9_999_999.0 * spacing, length)
+}
+
+// A multiple is past the end, or agrees with it to twelve digits.
+spec fn is_left_out(multiple: F64, length: F64) -> Bool { length - multiple <= 1e-12 * multiple }
+
+// The distances are the multiples from 0 up to the first that's left out, and then the end.
+spec fn are_paced(distances: [F64], spacing: F64, length: F64) -> Bool {
+  last = distances.size - 1
+  0 <= last < 10_000_000
+    and identical(distances[last], length)
+    and is_left_out(F64(last) * spacing, length)
+    and every i in 0..last {
+      identical(distances[i], F64(i) * spacing) and not is_left_out(distances[i], length)
+    }
+}
+
+// No gap lies even partly between two distances.
+spec fn is_clear(parts: [Part], from: F64, to: F64) -> Bool {
+  every part in parts {
+    part is :piece(_) or part.end_distance() <= from or to <= part.start_distance()
+  }
+}
