@@ -41,6 +41,6 @@
 - A window's length has to be finite and over 0. A limit, an allowance or a threshold has to be 0 or more, and may be infinite. If several are wrong, the first argument's fault is the one reported.
 - A station has a height just if a piece reaches its distance, as reported, so the two ends of a gap have the ground's. A station in a gap is still given, and still has its row.
 - If several pieces reach a station's distance, as on the two sides of a crack too thin to show in the distances, it's at the first place on them. But a path that ends on ground has its last station at its very end.
-- A row's grade is its height less the row before's, over the difference in their distances. It has none if there's a gap between the two, however thin.
+- A row's grade is its height less the row before's, over the difference in their distances. Rounding never takes it outside the slopes of the pieces between them, so within one piece it's that piece's `slope`. It has none if there's a gap between the two, however thin.
 - A table has rows at 0, at each whole multiple of the spacing, and at the path's end. A multiple is left out if it's short of the end by no more than 1e-12 of itself, which is what twelve digits means for stretches too.
 - A station's distance has to be from 0 to the last part's `end_distance`, with no allowance for rounding. A spacing has to be finite and over 0, and may make ten million rows, counting both ends, but no more.

@@ -135,9 +135,8 @@ pub fn DrapedPath.stations_every(self, spacing: F64) -> List<StationRow> fails B
 
     number = @part_at(distance)
     station = @station_in(number, distance)
-    is_unbroken = @parts[reached..=number].all(part => part is :piece(_))
-    grade = if is_unbroken and rows.last() is some(before) {
-      station.grade_from(before.station)
+    grade = if rows.last() is some(before) {
+      grade_over(@parts[reached..=number], before.station, station)
     } else {
       none
     }
@@ -175,6 +174,24 @@ fn table_distances(length: F64, spacing: F64) -> List<F64> fails BadSpacing {
   distances
 }
 
-fn Station.grade_from(self, before: Station) -> F64? {
-  ((try @height) - (try before.height)) / (@distance - before.distance)
+// Returns the grade from a station in the first of the parts to a later one in the last.
+fn grade_over(parts: [Part], from: Station, to: Station) -> F64? {
+  claim if result is not none {
+    every part in parts { part is :piece(_) }
+  }
+
+  var least = F64.infinity(), most = -F64.infinity()
+  for part in parts {
+    :piece(piece) = part else return none
+
+    // None of this piece is between the stations.
+    if piece.start_distance < from.distance and piece.end_distance == from.distance { continue }
+    least = min(least, piece.slope)
+    most = max(most, piece.slope)
+  }
+
+  // The true grade is an average of the pieces' slopes. Holding the rounded one between them
+  // matters where the stations are so close that their heights differ by little but rounding.
+  rise = (try to.height) - (try from.height)
+  (rise / (to.distance - from.distance)).clamp(least, most)
 }

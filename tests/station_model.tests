@@ -81,7 +81,11 @@ fn Survey.check_table(self, spacing: F64) {
       expect row.grade is none
     } else {
       rise = (row.station.height else panic("no height")) - (before.height else panic("no height"))
-      expect row.grade == rise / (distance - before.distance)
+      pieces = @path.pieces()
+        .filter(piece => before.distance < piece.end_distance and piece.start_distance < distance)
+      grade = row.grade else panic("no grade")
+      expect (grade * (distance - before.distance)).is_near(rise, 1e-13 * @unit)
+      expect pieces.any(piece => piece.slope <= grade) and pieces.any(piece => grade <= piece.slope)
     }
   }
 }

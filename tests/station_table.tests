@@ -111,3 +111,15 @@ test "a refusal names the spacing" {
 test "a path that was made by hand with no parts has no rows" {
   expect DrapedPath { parts: [] }.stations_every(1.0).is_empty()
 }
+
+// At survey coordinates, a trail that's meant to be 100 m long may be a hair longer.
+test "rows that are a hair apart on high ground have the ground's grade" {
+  ground = strip(each("4e6,800 4000200,810", "4e6,805 4000100,805 4000200,810"))
+  rows = ground.drape_path(points("4e6,5 4000100.0000000005,5")).stations_every(20.0)
+  expect rows.size == 7 and rows[6].grade == 0.05
+}
+
+test "a step counts in a grade though it's too thin to show in the distances" {
+  rows = along("-100,0 0,0 1e-20,5 100,5").stations_every(100.0)
+  check_table(rows, "0 100 200", "0 0 5", "- 0 0.05")
+}
