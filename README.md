@@ -46,6 +46,8 @@ demo/main.stet is a longer example.
 | `path.steepest_window(length)` | The two distances and the grade of the steepest window of that length, up or down, or none if no window fits. The first wins a tie. |
 | `path.sustained_steeper_than(limit, window, allowance)` | The `stretches` that steep windows make up, each with its two distances, its two 3D ends, its totals and its steepest window. With them come the runs of ground that are `too_short` to judge. The allowance is 0 if you leave it out. |
 | `path.climb_without_bumps(threshold)` | Climb and descent, counting just the summits and hollows that stand out by more than the threshold on both sides. |
+| `path.station_at(distance)` | The station there: its distance, its position on the map, and its height, which is none in a gap. |
+| `path.stations_every(spacing)` | A row for the station at 0, at each multiple of the spacing and at the end. Each has the grade from the row before, unless it's the first or there's a gap between them. |
 | `surface.drape_polygon(polygon)` | A field of 3D `patches`, each in one triangle, and flat `gaps`. The polygon may be concave and have holes, and so may they. It fails if rings cross or run along each other. |
 | `field.areas()` | Plan area, surface area and gap area. |
 | `field.steeper_than(limit)` | The patches whose triangles are steeper than the limit. |
@@ -89,6 +91,50 @@ A window is steep if it rises or falls by more than the limit times its length, 
 
 **Decimal heights can put a ramp that was built to the limit a hair over it.** As F64s, 100.1 and 100.7 are slightly more than 0.6 apart, so 12 m between them is over 5%. A small allowance, such as 0.001, cures that.
 
+## Stations for staking out
+A station is a place on the path, at a distance that's measured on the flat map. The spacing runs on around corners and across gaps.
+
+```stet
+import local/drape { Surface, point, point3 }
+
+fn shown(figure: F64?) -> Text { figure.map(x => x.to_fixed(2)) else "-" }
+
+fn main() {
+  // A strip of ground with a 25% slope. The trail turns a corner, and runs off the side.
+  heights = [(0.0, 0.0), (20.0, 0.0), (40.0, 5.0), (60.0, 5.0)]
+  vertices = heights.flat_map(((x, z)) => [point3(x, 0.0, z), point3(x, 20.0, z)])
+  strip = Surface(vertices, List.filled_by(vertices.size - 2, i => [i, i + 1, i + 2]))
+  trail = strip.drape_path([point(0.0, 5.0), point(50.0, 5.0), point(50.0, 25.0)])
+
+  Console.print("distance       x       y  height   grade")
+  for row in trail.stations_every(20.0) {
+    at = row.station
+    figures: List<F64?> = [at.distance, at.position.x, at.position.y, at.height, row.grade]
+    Console.print(figures.map(figure => shown(figure).pad_start(8)).join(""))
+  }
+
+  // Where is the steepest 10 m on the map?
+  if trail.steepest_window(10.0) is some(window) {
+    start = trail.station_at(window.start_distance).position
+    Console.print("steepest from ({start.x}, {start.y})")
+  }
+}
+```
+
+```text
+distance       x       y  height   grade
+    0.00    0.00    5.00    0.00       -
+   20.00   20.00    5.00    0.00    0.00
+   40.00   40.00    5.00    5.00    0.25
+   60.00   50.00   15.00    5.00    0.00
+   70.00   50.00   25.00       -       -
+steepest from (20, 5)
+```
+
+**A station in a gap has no height, and no grade is measured across a gap,** even one that falls between two rows which both have heights. A gap's two ends count as ground, where a piece meets them.
+
+A multiple that agrees with the path's length to twelve digits is left out, so that the end is listed once. The end is at the last part's `end_distance`, which `totals` may miss by a rounding. A distance that's negative, past the end or NaN fails with `BadDistance`. A spacing that isn't finite and over 0, or would make over ten million rows, fails with `BadSpacing`. Each holds the number that was refused.
+
 ## Exactness
 There's no tolerance to set. Which triangle a stretch is on is decided exactly, for the F64s that you pass, and each coordinate and slope that comes out is the nearest F64 to the true one. So:
 - A rounded vertex may be a hair off its edge, so where the ground ends, `height_at` may find none under it.
@@ -97,6 +143,8 @@ There's no tolerance to set. Which triangle a stretch is on is decided exactly, 
 - A crack in the surface is a gap, however thin it is.
 
 Windows and sustained stretches are worked out from those rounded pieces, so their figures may be off in the last digits. That never makes a window steep when none of its pieces is over the limit. Grades that differ only by rounding count as a tie, and stretches whose ends agree to twelve digits count as touching.
+
+Stations also come from the rounded pieces, and may be off in their last digits. A row's grade is never outside the slopes of the pieces that it spans, however close the two rows are.
 
 ## What's proved, and what's tested
 The proofs are about calls that return. None of them covers the geometry: the exact arithmetic, which side of a line a point is on, the order of crossings, the search for nearby triangles, or how a height or a slope is worked out.
@@ -112,6 +160,8 @@ The proofs are about calls that return. None of them covers the geometry: the ex
 | `steepest_window` | A length is refused just if it isn't finite and over 0. | The window that it gives, ties, and when it gives none. |
 | `sustained_steeper_than` | It fails just if one of its numbers is bad. `too_short` has every run of ground that's shorter than the window, and nothing else. A path with no piece over the limit has no stretch. Of the windows that were found with an end at a vertex, none is steeper than its own steepest piece, and grouping them loses no steep one. | Finding those windows, their pieces and their grades. Making each group a stretch, with the right ends, on which it rests that stretches hold every steep window and nothing else, and never cross a gap. Their points, totals and steepest windows. Which failure is given. |
 | `climb_without_bumps` | A threshold is refused just if it's negative or NaN. At 0 the climb and descent are those of `totals`, and they're never more. | Which summits and hollows count. That climb less descent stays the same, up to rounding, and that a larger threshold never gives more climb. |
+| `station_at` | A distance is refused just if it's negative, past the end or NaN, and otherwise the station has that distance. Given that the parts' distances start at 0 and never go back, it has a height just if a piece reaches that distance. | That the distances do so. The station's position and height, and so that it's on your path. |
+| `stations_every` | A spacing is refused just if it isn't finite and over 0, or would make over ten million rows. The rows are at each multiple in turn, from 0 until one is past the end or agrees with it to twelve digits, and then at the end. Given the same of the parts' distances, each row's station is exactly that of `station_at`, and neither the first row nor one with a gap since the row before has a grade. | That no two multiples round to one distance. The grades' values, and that every other row has one. That a crack too thin to show in the distances stops a grade when a row is right on it. |
 | `totals`, `profile`, `areas` | Nothing. | All of it. |
 
 Besides examples, the tests compare the package with independent models, on random terrain with holes:
@@ -121,6 +171,7 @@ Besides examples, the tests compare the package with independent models, on rand
 - Exact models say which surfaces and polygons are valid, and the package has to accept just those.
 - Totals, stretches and profiles are worked out again from a path's parts.
 - Windows and sustained stretches match a whole-number model on strips of ground, and are checked against sampled windows elsewhere. Climb without the bumps matches a model that looks both ways from every vertex of a strip.
+- Stations match a model that paces out the route as it was drawn, and takes heights from the triangles' corners.
 
 These use coordinates on or near a small lattice, some at very large and small scales. Slopes aside, coordinates of wildly mixed sizes only get looser checks, such as that the parts add up, and so do large surfaces.
 
@@ -135,8 +186,9 @@ bench/main.stet measured these on one core, with 2 million triangles, in about 6
 | A path of a million points | 3.4 s |
 | A polygon of 100,000 points, over 1.3 million triangles | 2.6 s |
 
-On a path of a million pieces, the steepest window, the sustained stretches and the climb without the bumps each take about half a second or less, whatever the window or the threshold. test/trail.sh times them.
+On a path of a million pieces, the steepest window, the sustained stretches and the climb without the bumps each take about half a second or less, whatever the window or the threshold. A table of a million rows takes about 0.2 s, and a million single stations in no order about 1.2 s. The largest table takes about 1 s and 600 MB. test/trail.sh times them all.
 
 test/growth.sh checks that the time grows about in step with the size, for long corridors and for many holes or islands. These are known to take quadratic time:
 - Thousands of long, thin triangles or edges that lie side by side at a slant to the axes. A path of 10,000 points over 20,000 such triangles took 8 s.
 - Thousands of rings that touch at one point. 4,000 holes around a hub took 9 s.
+- Asking again and again for the station at a distance that thousands of gaps in a row share, because each is too short to show in the distances. A table isn't slowed by them.
