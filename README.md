@@ -147,21 +147,25 @@ Windows and sustained stretches are worked out from those rounded pieces, so the
 Stations also come from the rounded pieces, and may be off in their last digits. A row's grade is never outside the slopes of the pieces that it spans, however close the two rows are.
 
 ## What's proved, and what's tested
-The proofs are about calls that return. None of them covers the geometry: the exact arithmetic, which side of a line a point is on, the order of crossings, the search for nearby triangles, or how a height or a slope is worked out.
+The proofs are about calls that return. None of them covers the geometry: the exact arithmetic, which side of a line a point is on, the order of crossings, the search for nearby triangles, or how a height, a slope or a distance is worked out.
+
+Two more things are only tested, and the proofs below take them as given:
+- **A path's distances.** The proofs about stations assume that they start at 0 and never go back. The path's end means its last part's `end_distance`, which isn't proved to be its true length.
+- **Where each unbroken run of ground starts and ends.** Windows, `too_short`, `profile` and the climb without bumps all depend on that.
 
 | Call | Proved | Only tested |
 |-|-|-|
 | `Surface` | If it's accepted, it has just your triangles, by your numbers, and corners at one position have one height. | Refusing overlaps, and a wrong height in the middle of an edge. Accepting a sound surface. |
 | `height_at` | A height is that of a triangle which was found to cover the position. | That ground is never missed. |
-| `drape_path`, from above | The parts run from the first point to the last, through all the others in order, with no break. Each names its segment, and starts at the distance where the one before it ended. Pieces that meet share a vertex. A path is refused just if a point is out of range or it has no two different points. | That the vertices between your points are on the line and in order, on which it rests that nothing is doubled. The distances' values. |
-| `drape_path`, on the ground | Given where each triangle's ground starts and ends along a segment, the walk takes each stretch once, even on a shared edge. A piece is within the triangle that it names, with that triangle's slope and heights, except that its start may be the end of the piece before. A gap is on none of the triangles that were found. | Finding those triangles, and where they start and end. Which one gets a shared edge. |
+| `drape_path`, from above | The parts run from the first point to the last, through all the others in order, with no break. Each names its segment, and starts at the distance where the one before it ended. Pieces that meet share a vertex. A path is refused just if a point is out of range or it has no two different points. | That the vertices between your points are on the line and in order, and so that nothing is doubled. |
+| `drape_path`, on the ground | The ground that was found under a segment is covered once, even on a shared edge, and no gap is on it. A piece is within the triangle that it names, and has that triangle's slope and heights, though it may take its first height from the piece before. | Finding the triangles under a segment, and where it enters and leaves each. Which one gets a shared edge. |
 | `drape_polygon` | Patches are in the order of their triangles. Each has its triangle's slope, and every vertex has that triangle's height for its position before rounding. | That patches stay inside their triangles, and with the gaps make up the polygon. That gaps have no ground. Which polygons are refused. |
 | `steeper_than` | A path's stretches hold every piece whose slope is over the limit and nothing else, and no two overlap or could be joined. A polygon's steep patches are just those whose slope is over the limit. A limit is refused just if it's negative or NaN. | A stretch's distances and totals. |
 | `steepest_window` | A length is refused just if it isn't finite and over 0. | The window that it gives, ties, and when it gives none. |
-| `sustained_steeper_than` | It fails just if one of its numbers is bad. `too_short` has every run of ground that's shorter than the window, and nothing else. A path with no piece over the limit has no stretch. Of the windows that were found with an end at a vertex, none is steeper than its own steepest piece, and grouping them loses no steep one. | Finding those windows, their pieces and their grades. Making each group a stretch, with the right ends, on which it rests that stretches hold every steep window and nothing else, and never cross a gap. Their points, totals and steepest windows. Which failure is given. |
-| `climb_without_bumps` | A threshold is refused just if it's negative or NaN. At 0 the climb and descent are those of `totals`, and they're never more. | Which summits and hollows count. That climb less descent stays the same, up to rounding, and that a larger threshold never gives more climb. |
-| `station_at` | A distance is refused just if it's negative, past the end or NaN, and otherwise the station has that distance. Given that the parts' distances start at 0 and never go back, it has a height just if a piece reaches that distance. | That the distances do so. The station's position and height, and so that it's on your path. |
-| `stations_every` | A spacing is refused just if it isn't finite and over 0, or would make over ten million rows. The rows are at each multiple in turn, from 0 until one is past the end or agrees with it to twelve digits, and then at the end. Given the same of the parts' distances, each row's station is exactly that of `station_at`, and neither the first row nor one with a gap since the row before has a grade. | That no two multiples round to one distance. The grades' values, and that every other row has one. That a crack too thin to show in the distances stops a grade when a row is right on it. |
+| `sustained_steeper_than` | It fails just if one of its numbers is bad. Of the runs of ground that were found, `too_short` has just those shorter than the window. A path with no piece over the limit has no stretch. | That steep ground is reported at all: that stretches hold every steep window and nothing else, and never cross a gap. How the allowance is applied. A stretch's ends, totals and steepest window. Which failure is given. |
+| `climb_without_bumps` | A threshold is refused just if it's negative or NaN. The climb and descent are capped at those of `totals`, and equal them at a threshold of 0. | Which summits and hollows count. That climb less descent stays the same, up to rounding, and that a larger threshold never gives more climb. |
+| `station_at` | A distance is refused just if it's negative, past the end or NaN, and otherwise the station has that distance. It has a height just if a piece reaches that distance. | The station's position and height, and so that it's on your path. |
+| `stations_every` | A spacing is refused just if it isn't finite and over 0, or would make over ten million rows. There's a row at 0, at each multiple before the end and at the end, except for a multiple that agrees with the end to twelve digits. Each row's station is exactly that of `station_at`. The first row has no grade, and no grade crosses a gap. | That no station is repeated. The end can be listed twice, on a very long path or at survey coordinates (see REVIEWS.md). The grades' values, and that a row with no gap since the row before has one. That a crack too thin to show in the distances stops a grade when a row is right on it. |
 | `totals`, `profile`, `areas` | Nothing. | All of it. |
 
 Besides examples, the tests compare the package with independent models, on random terrain with holes:
