@@ -20,6 +20,9 @@ pub type Part = piece(Piece) | gap(Gap)
 
 // The parts are in the order of travel, and each starts where the one before it ended.
 pub data DrapedPath { parts: List<Part> }
+  // Stations rely on a path being whole, with no part cut off its start, skipped or out of order.
+  claim @parts.first() is some(first) and first.start_distance() == 0.0
+  claim every i in 1..@parts.size { are_joined(@parts[i - 1], @parts[i]) }
 
 // Why a path was refused. Its points are numbered from 0.
 pub type PathProblem = out_of_range(point: Int) | no_length

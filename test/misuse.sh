@@ -33,3 +33,6 @@ refuse() {
 check 'path = trail; Console.print("{path.parts[2..4].size} {path == trail}")'
 refuse 'path = DrapedPath { parts: copy trail.parts[2..4] }'
 refuse 'path = DrapedPath { parts: trail.parts[..2] + trail.parts[4..] }'
+refuse 'path = DrapedPath { ..trail, parts: trail.parts.reversed() }'
+refuse 'var path = copy trail; path.parts.remove_range(0, 2)'
+refuse 'var path = copy trail; path.parts.swap(0, 5)'
