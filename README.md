@@ -38,7 +38,7 @@ demo/main.stet is a longer example.
 |-|-|
 | `Surface(vertices, triangles)` | The ground. It may have holes and islands, and triangles may turn either way. It fails if triangles overlap, have no area from above, or give one position two heights. |
 | `surface.height_at(point)` | The height, or none. |
-| `surface.drape_path(points)` | A path whose `parts` are pieces and gaps, in the order of travel. A piece has its triangle's number, two 3D ends and a slope. |
+| `surface.drape_path(points)` | A path whose `parts` are pieces and gaps, in the order of travel. You can read them, but can't change them or make a path from them. A piece has its triangle's number, two 3D ends and a slope. |
 | `path.pieces()`, `path.gaps()` | Just one kind of part. |
 | `path.totals()` | Plan length, surface length, gap length, climb, descent and the steepest slope. |
 | `path.profile()` | Heights by distance, as one line for each unbroken run of ground. |
@@ -92,7 +92,7 @@ A window is steep if it rises or falls by more than the limit times its length, 
 **Decimal heights can put a ramp that was built to the limit a hair over it.** As F64s, 100.1 and 100.7 are slightly more than 0.6 apart, so 12 m between them is over 5%. A small allowance, such as 0.001, cures that.
 
 ## Stations for staking out
-A station is a place on the path, at a distance that's measured on the flat map. The spacing runs on around corners and across gaps.
+A station is a place on the path, at a distance that's measured on the flat map. The spacing runs on around corners and across gaps. To stake out one stretch, ask the whole path for the stations from the stretch's `start_distance` to its `end_distance`.
 
 ```stet
 import local/drape { Surface, point, point3 }
@@ -150,7 +150,7 @@ Stations also come from the rounded pieces, and may be off in their last digits.
 The proofs are about calls that return. None of them covers the geometry: the exact arithmetic, which side of a line a point is on, the order of crossings, the search for nearby triangles, or how a height, a slope or a distance is worked out.
 
 Two more things are only tested, and the proofs below take them as given:
-- **A path's distances.** The proofs about stations assume that they start at 0 and never go back. The path's end means its last part's `end_distance`, which isn't proved to be its true length.
+- **A path's distances.** Every path's are proved to start at 0 and run on from part to part, but the proofs about stations also assume that they never go back. The path's end means its last part's `end_distance`, which isn't proved to be its true length.
 - **Where each unbroken run of ground starts and ends.** Windows, `too_short`, `profile` and the climb without bumps all depend on that.
 
 | Call | Proved | Only tested |

@@ -18,11 +18,14 @@ pub data Gap { segment: Int, start: Point, end: Point, start_distance: F64, end_
 
 pub type Part = piece(Piece) | gap(Gap)
 
-// The parts are in the order of travel, and each starts where the one before it ended.
-pub data DrapedPath { parts: List<Part> }
+// The parts are in the order of travel, and each starts where the one before it ended. Only
+// `drape_path` makes one.
+pub type DrapedPath { pub readonly parts: List<Part> }
   // Stations rely on a path being whole, with no part cut off its start, skipped or out of order.
   claim @parts.first() is some(first) and first.start_distance() == 0.0
   claim every i in 1..@parts.size { are_joined(@parts[i - 1], @parts[i]) }
+
+DrapedPath is Equal
 
 // Why a path was refused. Its points are numbered from 0.
 pub type PathProblem = out_of_range(point: Int) | no_length
@@ -54,6 +57,7 @@ pub fn Surface.drape_path(self, points: [Point]) -> DrapedPath fails PathProblem
   var parts = List<Part>()
   for segment in 0..points.size - 1 {
     invariant if points.is_empty() { parts.is_empty() } else { traces(parts, points, segment) }
+    invariant if parts.first() is some(first) { first.start_distance() == 0.0 }
 
     line = Segment { start: points[segment], end: points[segment + 1] }
     if line.start != line.end { @drape_segment(line, segment, edit parts) }
@@ -70,6 +74,7 @@ fn Surface.drape_segment(self, line: Segment, segment: Int, edit parts: List<Par
   spec first = old parts.size
 
   claim parts.size > first and identical(parts[..first], old parts)
+  claim if first == 0 { parts[0].start_distance() == 0.0 }
   claim parts[first].start() == line.start and identical(parts[parts.size - 1].end(), line.end)
   claim every i in first..parts.size { parts[i].segment() == segment }
   claim every i in first..parts.size { @carries(parts[i], line, follows_piece(parts, i)) }
@@ -82,6 +87,7 @@ fn Surface.drape_segment(self, line: Segment, segment: Int, edit parts: List<Par
   legs = legs_over(stations, footings)
   for done, leg in legs {
     invariant parts.size == first + done and identical(parts[..first], old parts)
+    invariant if first == 0 and done > 0 { parts[0].start_distance() == 0.0 }
     invariant if done > 0 {
       parts[first].start() == line.start
         and identical(parts[parts.size - 1].end(), stations.spots[legs[done - 1].to].at)

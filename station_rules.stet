@@ -2,8 +2,8 @@
 
 part of drape
 
-// The distances start at 0, run on from each part to the next, and never go back. That a draped
-// path's do is partly proved, and partly only tested.
+// The distances start at 0, run on from each part to the next, and never go back. That they never
+// go back is only tested.
 spec fn are_in_order(parts: [Part]) -> Bool {
   (if parts.first() is some(first) { first.start_distance() == 0.0 } else { true })
     and (every i in 1..parts.size { parts[i - 1].end_distance() == parts[i].start_distance() })

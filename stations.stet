@@ -16,7 +16,7 @@ BadDistance is Shown {
 
 // Returns the station at a distance from the path's start, as measured on the flat map.
 pub fn DrapedPath.station_at(self, distance: F64) -> Station fails BadDistance {
-  claim succeeds == (@parts.last() is some(last) and 0.0 <= distance <= last.end_distance())
+  claim succeeds == (0.0 <= distance <= @parts[@parts.size - 1].end_distance())
   claim if succeeds { identical(result.distance, distance) }
 
   // Missing ground is never given a height, and ground that's there always is.
@@ -24,16 +24,16 @@ pub fn DrapedPath.station_at(self, distance: F64) -> Station fails BadDistance {
     (result.height is not none) == any part in @parts { part is :piece(_) and part.spans(distance) }
   }
 
-  if @parts.is_empty() or not 0.0 <= distance <= @length() { fail BadDistance { distance } }
+  if not 0.0 <= distance <= @length() { fail BadDistance { distance } }
   @station_in(@part_at(distance), distance)
 }
 
-fn DrapedPath.length(self) -> F64 { @parts.last()?.end_distance() else 0.0 }
+fn DrapedPath.length(self) -> F64 { @parts[@parts.size - 1].end_distance() }
 
 // Returns the number of the part that a station is in. Several reach its distance where they meet,
 // or are too short to show in the distances, and then a piece comes before any gap.
 fn DrapedPath.part_at(self, distance: F64) -> Int {
-  claim if are_in_order(@parts) and not @parts.is_empty() and 0.0 <= distance <= @length() {
+  claim if are_in_order(@parts) and 0.0 <= distance <= @length() {
     @parts.get(result) is some(found)
       and found.spans(distance)
       and (found is :piece(_)
@@ -97,7 +97,7 @@ pub fn DrapedPath.stations_every(self, spacing: F64) -> List<StationRow> fails B
   claim if succeeds { result.size <= 10_000_000 }
 
   // No station is skipped, and the end isn't listed twice.
-  claim if succeeds and not @parts.is_empty() {
+  claim if succeeds {
     are_paced(result.map(row => row.station.distance), spacing, @length())
   }
 
@@ -117,8 +117,6 @@ pub fn DrapedPath.stations_every(self, spacing: F64) -> List<StationRow> fails B
 
   distances = table_distances(@length(), spacing)
   var rows = List<StationRow>(), reached = 0
-  if @parts.is_empty() { return rows }
-
   rows.reserve(distances.size)
   for done, distance in distances {
     invariant rows.size == done

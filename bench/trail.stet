@@ -1,7 +1,7 @@
 // Times windows, thresholds and stations on unbroken trails of a million pieces. It fails if an
 // answer takes more than seconds, as it would if each window, summit or station were walked to.
 
-import drape { DrapedPath, Piece, point3 }
+import drape { DrapedPath, Surface, point, point3 }
 import random
 
 const pieces = 1_000_000
@@ -9,16 +9,17 @@ const pieces = 1_000_000
 data TooSlow { what: Text, took: Duration }
 data WrongSize { rows: Int }
 
-// The pieces are made by hand, since draping them would take most of the time.
+// The ground is one triangle, which rises so steeply to the north that a trail can go east a meter
+// at a time, and reach any height by a step aside that's too small to add to its length.
 fn trail(height: fn(F64) -> F64) -> DrapedPath {
-  vertices = List.filled_by(pieces + 1, i => point3(F64(i), 0.0, height(F64(i))))
-  DrapedPath {
-    parts: List.filled_by(pieces, triangle => {
-      (start, end) = (vertices[triangle], vertices[triangle + 1])
-      (start_distance, end_distance, slope) = (start.x, end.x, end.z - start.z)
-      :piece(Piece { triangle, segment: 0, start, end, start_distance, end_distance, slope })
-    }),
-  }
+  (far, aside) = (2.0 * F64(pieces), 1.0.ldexp(-80))
+  corners = [
+    point3(-far, -1.0, -1.0 / aside),
+    point3(far, -1.0, -1.0 / aside),
+    point3(0.0, 2.0, 2.0 / aside),
+  ]
+  points = List.filled_by(pieces + 1, i => point(F64(i), height(F64(i)) * aside))
+  Surface(corners, [[0, 1, 2]]).drape_path(points)
 }
 
 fn time<E>(what: Str, answer: fn() -> Text fails E) {

@@ -23,7 +23,7 @@ END
 }
 
 refuse() {
-  if report=$(check "$1") || ! echo "$report" | grep -q readonly; then
+  if report=$(check "$1") || ! echo "$report" | grep -q 'error: private-field'; then
     echo "this should be refused, since the parts are readonly: $1"
     echo "$report"
     exit 1

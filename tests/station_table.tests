@@ -1,4 +1,4 @@
-import drape { BadSpacing, DrapedPath, StationRow, point }
+import drape { BadSpacing, StationRow, point }
 import ./samples { along, points, pyramid, strip }
 
 const hill = "0,0 20,0 40,5 60,5"
@@ -106,10 +106,6 @@ test "a refusal names the spacing" {
   message = ("{along(hill).stations_every(-1.0).size}") catch e { "{e}" }
   expect message
     == "a spacing has to be finite and over 0, and make at most ten million rows, unlike -1"
-}
-
-test "a path that was made by hand with no parts has no rows" {
-  expect DrapedPath { parts: [] }.stations_every(1.0).is_empty()
 }
 
 // At survey coordinates, a trail that's meant to be 100 m long may be a hair longer.

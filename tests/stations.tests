@@ -17,6 +17,13 @@ test "a station's distance is from the path's start, whichever way it goes" {
   expect place(path, 60.0) == (0.0, 5.0, 0.0)
 }
 
+test "a steep stretch is staked out by its distances along the whole path" {
+  path = along(hill)
+  [stretch] = path.steeper_than(0.1) else panic("it has one")
+  expect (stretch.first, stretch.end, path.parts.size) == (2, 4, 6)
+  expect place(path, stretch.start_distance + 10.0) == (30.0, 5.0, 2.5)
+}
+
 test "a station has the ground's height, on a bump too" {
   path = along("0,0 10,0 11,0.5 12,0 30,0")
   expect place(path, 10.5) == (10.5, 5.0, 0.25)
@@ -58,7 +65,6 @@ test "the last station is at the very end, unless that's a hair off the ground" 
 test "a distance that isn't on the path is refused" {
   distance = each(-1.0, -5e-324, 60.5, 60.0.nextafter(61.0), F64.infinity(), F64.nan())
   expect along(hill).station_at(distance) fails BadDistance { .. }
-  expect DrapedPath { parts: [] }.station_at(0.0) fails BadDistance { .. }
 }
 
 test "a refusal names the distance" {
