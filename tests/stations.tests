@@ -1,5 +1,5 @@
 import drape { BadDistance, DrapedPath, Station, point }
-import ./samples { along, points, pyramid, strip }
+import ./samples { along, points, pyramid, strip, surface_of }
 
 const hill = "0,0 20,0 40,5 60,5"
 
@@ -60,6 +60,23 @@ test "the last station is at the very end, unless that's a hair off the ground" 
   expect place(along("-1000,0 0,1 1e-20,5"), 1000.0) == (1e-20, 5.0, 5.0)
   past = strip("-1000,0 0,1").drape_path(points("-1000,5 1e-20,5"))
   expect place(past, 1000.0) == (0.0, 5.0, 1.0)
+}
+
+test "a distance that's a hair past the end, as the totals' may be, gives the end's station" {
+  path = strip(hill).drape_path(points("0,0 40,9"))
+  expect path.station_at(each(path.totals().plan_length, 41.00000000000001, 41.00000000004))
+    == Station { distance: 41.0, position: point(40.0, 9.0), height: 5.0 }
+  expect path.station_at(each(41.00000000005, -1e-15)) fails BadDistance { .. }
+  expect strip(hill).drape_path(points("0,5 70,5")).station_at(70.00000000001)
+    == Station { distance: 70.0, position: point(70.0, 5.0), height: none }
+}
+
+test "a trail of many points has a station at its own length" {
+  route = List.filled_by(1001, i => point(F64(6 * i) / 100.0, F64(8 * i) / 100.0))
+  ground = surface_of(["0,0,0 6000,0,60 6000,8000,60", "0,0,0 6000,8000,60 0,8000,0"])
+  station = ground.drape_path(route).station_at(100.0)
+  expect station.position.distance_to(point(60.0, 80.0)) <= 1e-13
+  expect station.height is some(height) and height.is_near(0.6, 1e-15)
 }
 
 test "a distance that isn't on the path is refused" {
