@@ -139,6 +139,13 @@ spec fn Part.end(self) -> Point {
   }
 }
 
+// A path's hair is 1e-12 times the largest of its length and its last point's x and y, ignoring
+// sign.
+spec fn hair_of(parts: [Part]) -> F64 {
+  last = parts.last() else return 0.0
+  1e-12 * max(last.end_distance(), max(last.end().x.abs(), last.end().y.abs()))
+}
+
 // Tells the prover which leg `carries` should pick.
 proof fn leg_is_carried(surface: Surface, part: Part, line: Segment, leg: Int, shares_start: Bool) {
   spec footings = surface.footings(line)

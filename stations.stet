@@ -16,12 +16,17 @@ BadDistance is Shown {
 
 // Returns the station at a distance from the path's start, as measured on the flat map.
 pub fn DrapedPath.station_at(self, distance: F64) -> Station fails BadDistance {
-  claim succeeds == (0.0 <= distance <= @parts[@parts.size - 1].end_distance())
-  claim if succeeds { identical(result.distance, distance) }
+  spec end = @parts[@parts.size - 1].end_distance()
+
+  claim succeeds == (0.0 <= distance and (distance <= end or distance - end <= hair_of(@parts)))
+  claim if succeeds {
+    identical(result.distance, if distance > end { end } else { distance })
+  }
 
   // Missing ground is never given a height, and ground that's there always is.
   claim if succeeds and are_in_order(@parts) {
-    (result.height is not none) == any part in @parts { part is :piece(_) and part.spans(distance) }
+    (result.height is not none)
+      == any part in @parts { part is :piece(_) and part.spans(result.distance) }
   }
 
   if not 0.0 <= distance <= @length() { fail BadDistance { distance } }

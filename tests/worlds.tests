@@ -57,11 +57,13 @@ pub fn any_route(edit rng: Rng) -> List<Vertex> {
   route
 }
 
-pub fn Vertex.scaled(self, unit: F64) -> Point { point(F64(@x) * unit, F64(@y) * unit) }
+pub fn Vertex.scaled(self, unit: F64, origin: Point = point(0.0, 0.0)) -> Point {
+  point(origin.x + F64(@x) * unit, origin.y + F64(@y) * unit)
+}
 
-pub fn World.surface(self, unit: F64) -> Surface {
+pub fn World.surface(self, unit: F64, origin: Point = point(0.0, 0.0)) -> Surface {
   vertices = @triangles.flat_map(corners => {
-    corners.map(v => point3(F64(v.x) * unit, F64(v.y) * unit, F64(v.z) * unit))
+    corners.map(v => v.scaled(unit, origin).at_height(F64(v.z) * unit))
   })
 
   Surface(vertices, List.filled_by(@triangles.size, n => [3 * n, 3 * n + 1, 3 * n + 2]))

@@ -1,0 +1,77 @@
+// Fails if rounding builds up along a path of very many parts, so that a length is off by over a
+// hair.
+
+import drape { Point, Point3, Surface, point, point3 }
+import math { exact_sum }
+
+// Every three vertices are a triangle.
+fn surface_of(vertices: [Point3]) -> Surface {
+  Surface(vertices, List.filled_by(vertices.size / 3, n => [3 * n, 3 * n + 1, 3 * n + 2]))
+}
+
+fn is_measured_well(name: Str, ground: Surface, route: [Point]) -> Bool {
+  length = exact_sum(List.filled_by(route.size - 1, i => route[i].distance_to(route[i + 1])))
+  last = route[route.size - 1]
+  hair = 1e-12 * max(length, max(last.x.abs(), last.y.abs()))
+
+  path = ground.drape_path(route)
+  totals = path.totals()
+  end = path.parts[path.parts.size - 1].end_distance()
+  misses = [end, totals.plan_length + totals.gap_length].map(found => (found - length).abs() / hair)
+  Console.print("{name}, {path.parts.size} parts: the end and the totals are off by {misses} hairs")
+  misses.all(miss => miss <= 1.0)
+}
+
+// A straight 10 km from (0, 0) to (6000, 8000).
+fn straight(segments: Int) -> List<Point> {
+  List.filled_by(
+    segments + 1,
+    i => point(F64(6000 * i) / F64(segments), F64(8000 * i) / F64(segments)),
+  )
+}
+
+fn ramp() -> Surface {
+  corners = [
+    point3(0.0, 0.0, 0.0),
+    point3(6000.0, 0.0, 60.0),
+    point3(6000.0, 8000.0, 60.0),
+    point3(0.0, 8000.0, 0.0),
+  ]
+  Surface(corners, [[0, 1, 2], [0, 2, 3]])
+}
+
+// A corner of a grid of decimals, at survey coordinates.
+fn corner(column: Int, row: Int) -> Point {
+  point(F64(41_230_000 + 3 * column) / 10.0, F64(41_230_000 + 7 * row) / 10.0)
+}
+
+// The cells along that grid's diagonal. A line along it just misses each corner, where it has parts
+// so short that their rounded ends are far from its heading.
+fn band(cells: Int, has_verges: Bool) -> Surface {
+  var vertices = List<Point3>()
+  for column in 0..cells {
+    for row in column - 1..=column + 1 {
+      if row != column and not has_verges { continue }
+      for (east, north) in [(0, 0), (1, 0), (0, 1), (1, 0), (1, 1), (0, 1)] {
+        vertices.push(corner(column + east, row + north).at_height(0.0))
+      }
+    }
+  }
+
+  surface_of(vertices)
+}
+
+fn main() -> u8 {
+  staircase =
+    List.filled_by(1_000_001, i => point(-F64(i / 2 * 6) / 1e3, F64((i + 1) / 2 * 7) / 1e3))
+  laps = List.filled_by(151, i => corner(i % 2 * 1999, i % 2 * 1999))
+  verdicts = [
+    is_measured_well("straight", ramp(), straight(100_000)),
+    is_measured_well("straight", ramp(), straight(1_000_000)),
+    is_measured_well("a staircase off the ground", ramp(), staircase),
+    is_measured_well("laps past corners", band(1999, has_verges: true), laps),
+    is_measured_well("laps past corners, with gaps", band(1999, has_verges: false), laps),
+  ]
+
+  if verdicts.has(false) { 1 } else { 0 }
+}
