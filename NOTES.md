@@ -17,6 +17,7 @@
 10. At every threshold, climb less descent is the same, and a larger threshold never gives more climb.
 11. Every station is on my path, at its distance, and the table skips none and repeats none.
 12. A row and a single station at the same distance agree exactly.
+13. The end's distance, and the totals' plan length plus gap length, are within a hair of my path's true length. README.md defines a hair.
 
 ## Other rules
 - Every sliver of a gap is reported, even one whose rounded corners run together, and a surface with a cliff or an overhang is refused.
@@ -25,6 +26,7 @@
 - A path that retraces itself gets pieces for each pass. A repeated point is skipped, and a path with no length is refused.
 - A path's gap never turns a corner, so a bare stretch over several segments is several gaps.
 - Distances are measured on the flat map, and go on across gaps. Climb and surface length leave gaps out.
+- Totals measure each part along its segment, so they may differ a little from the sum of the parts' own lengths, which follow the rounded vertices.
 - A slope that equals the limit isn't steep. The comparison uses the reported `slope`, which is the nearest F64 to the true one, so a rise of 6 in 100 equals a limit of 0.06.
 - A steep climb and the steep descent after it are one stretch.
 - A triangle's corner may lie on another's edge if it's exactly on it from above, and has the nearest F64 to that edge's height. A corner a hair inside is an overlap, and one a hair outside leaves a crack. Along such an edge, the two sides' heights may differ by that rounding, and pieces that meet share the first one's vertex. `height_at` uses the triangle that was given first.
@@ -43,4 +45,4 @@
 - If several pieces reach a station's distance, as on the two sides of a crack too thin to show in the distances, it's at the first place on them. But a path that ends on ground has its last station at its very end.
 - A row's grade is its height less the row before's, over the difference in their distances. Rounding never takes it outside the slopes of the pieces between them, so within one piece it's that piece's `slope`. It has none if there's a gap between the two, however thin.
 - A table has rows at 0, at each whole multiple of the spacing, and at the path's end. A multiple is left out if it's short of the end by no more than 1e-12 of itself, which is what twelve digits means for stretches too.
-- A station's distance has to be from 0 to the last part's `end_distance`, with no allowance for rounding. A spacing has to be finite and over 0, and may make ten million rows, counting both ends, but no more.
+- A spacing has to be finite and over 0, and may make ten million rows, counting both ends, but no more.

@@ -18,6 +18,7 @@ part station_rules
 part polygons
 part areas
 
+import math { ExactSum }
 import ./geometry/area { area_of }
 import ./geometry/bounds { Bounds }
 import ./geometry/exact { Exact }

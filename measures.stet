@@ -24,21 +24,39 @@ pub fn Gap.length(self) -> F64 { @start.distance_to(@end) }
 pub fn DrapedPath.totals(self) -> Totals { totals_of(@parts) }
 
 fn totals_of(parts: [Part]) -> Totals {
-  var totals = Totals {}
-  for part in parts {
-    match part {
-      :gap(gap) => totals.gap_length += gap.length()
-      :piece(piece) => {
-        rise = piece.end.z - piece.start.z
-        if rise > 0.0 { totals.climb += rise } else { totals.descent -= rise }
-        totals.plan_length += piece.plan_length()
-        totals.surface_length += piece.surface_length()
-        totals.steepest = max(totals.steepest else 0.0, piece.slope.abs())
+  var totals = Totals {}, plan = ExactSum(), surface = ExactSum(), gaps = ExactSum()
+  for straight in parts.chunks_by(part => part.segment()) {
+    // Rounded vertices zigzag about their segment, so only the progress along it counts.
+    heading = heading_of(straight[0].start(), straight[straight.size - 1].end())
+    for part in straight {
+      (start, end) = (part.start(), part.end())
+      run = (end.x - start.x) * heading.x + (end.y - start.y) * heading.y
+      match part {
+        :gap(_) => gaps.add(run)
+        :piece(piece) => {
+          rise = piece.rise()
+          if rise > 0.0 { totals.climb += rise } else { totals.descent -= rise }
+          plan.add(run)
+          surface.add(run.hypot(rise))
+          totals.steepest = max(totals.steepest else 0.0, piece.slope.abs())
+        }
       }
     }
   }
 
-  totals
+  Totals {
+    ..totals,
+    plan_length: plan.value(),
+    surface_length: surface.value(),
+    gap_length: gaps.value(),
+  }
+}
+
+// Returns a step of length 1 from one point toward another, or no step if they're the same.
+fn heading_of(from: Point, to: Point) -> Point {
+  if from == to { return point(0.0, 0.0) }
+  length = from.distance_to(to)
+  point((to.x - from.x) / length, (to.y - from.y) / length)
 }
 
 // Returns one line of samples for each unbroken run of ground, so that a chart can't draw a height

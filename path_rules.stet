@@ -118,27 +118,6 @@ spec fn is_lifted(vertex: Point3, face: Face, spot: Spot) -> Bool {
 // A repeated point may have -0 for 0, and the prover can't tell that a crossing is never NaN.
 spec fn is_same(a: Point, b: Point) -> Bool { a == b or identical(a, b) }
 
-spec fn Part.segment(self) -> Int {
-  match self {
-    :piece(piece) => piece.segment
-    :gap(gap) => gap.segment
-  }
-}
-
-spec fn Part.start(self) -> Point {
-  match self {
-    :piece(piece) => piece.start.plan()
-    :gap(gap) => gap.start
-  }
-}
-
-spec fn Part.end(self) -> Point {
-  match self {
-    :piece(piece) => piece.end.plan()
-    :gap(gap) => gap.end
-  }
-}
-
 // A path's hair is 1e-12 times the largest of its length and its last point's x and y, ignoring
 // sign.
 spec fn hair_of(parts: [Part]) -> F64 {

@@ -54,20 +54,28 @@ pub fn Surface.drape_path(self, points: [Point]) -> DrapedPath fails PathProblem
     fail PathProblem.out_of_range(number)
   }
 
-  var parts = List<Part>()
+  var parts = List<Part>(), covered = ExactSum()
   for segment in 0..points.size - 1 {
     invariant if points.is_empty() { parts.is_empty() } else { traces(parts, points, segment) }
     invariant if parts.first() is some(first) { first.start_distance() == 0.0 }
 
     line = Segment { start: points[segment], end: points[segment + 1] }
-    if line.start != line.end { @drape_segment(line, segment, edit parts) }
+    if line.start != line.end { @drape_segment(line, segment, covered, edit parts) }
+    covered.add(line.start.distance_to(line.end))
   }
 
   if parts.is_empty() { fail PathProblem.no_length }
   DrapedPath { parts }
 }
 
-fn Surface.drape_segment(self, line: Segment, segment: Int, edit parts: List<Part>) {
+// `covered` is the length of the segments before this one.
+fn Surface.drape_segment(
+  self,
+  line: Segment,
+  segment: Int,
+  covered: ExactSum,
+  edit parts: List<Part>,
+) {
   proved require line.start.is_in_range()
   proved require if parts.last() is some(last) { last.end() == line.start }
 
@@ -83,7 +91,6 @@ fn Surface.drape_segment(self, line: Segment, segment: Int, edit parts: List<Par
 
   footings = @footings(line)
   stations = stations_of(line, footings)
-  offset = parts.last()?.end_distance() else 0.0
   legs = legs_over(stations, footings)
   for done, leg in legs {
     invariant parts.size == first + done and identical(parts[..first], old parts)
@@ -104,7 +111,7 @@ fn Surface.drape_segment(self, line: Segment, segment: Int, edit parts: List<Par
     from = stations.spots[leg.from]
     to = stations.spots[leg.to]
     start_distance = parts.last()?.end_distance() else 0.0
-    end_distance = offset + line.start.distance_to(to.at)
+    end_distance = rounded_sum(covered, line.start.distance_to(to.at))
     triangle = leg.triangle else {
       parts.push(:gap(Gap { segment, start: from.at, end: to.at, start_distance, end_distance }))
       continue
@@ -121,6 +128,12 @@ fn Surface.drape_segment(self, line: Segment, segment: Int, edit parts: List<Par
   prove every i in first..parts.size { @carries(parts[i], line, follows_piece(parts, i)) } by {
     leg_is_carried(self, parts[i], line, i - first, follows_piece(parts, i))
   }
+}
+
+fn rounded_sum(sum: ExactSum, more: F64) -> F64 {
+  var total = copy sum
+  total.add(more)
+  total.value()
 }
 
 fn stations_of(line: Segment, footings: [Footing]) -> Stations {
@@ -158,6 +171,35 @@ pub fn Part.end_distance(self) -> F64 {
     :piece(piece) => piece.end_distance
     :gap(gap) => gap.end_distance
   }
+}
+
+fn Part.segment(self) -> Int {
+  match self {
+    :piece(piece) => piece.segment
+    :gap(gap) => gap.segment
+  }
+}
+
+fn Part.start(self) -> Point {
+  match self {
+    :piece(piece) => piece.start.plan()
+    :gap(gap) => gap.start
+  }
+}
+
+fn Part.end(self) -> Point {
+  match self {
+    :piece(piece) => piece.end.plan()
+    :gap(gap) => gap.end
+  }
+}
+
+fn DrapedPath.length(self) -> F64 { @parts[@parts.size - 1].end_distance() }
+
+// A length that rounding may explain. It grows with the coordinates, as their rounding does.
+fn DrapedPath.hair(self) -> F64 {
+  end = @parts[@parts.size - 1].end()
+  1e-12 * max(@length(), max(end.x.abs(), end.y.abs()))
 }
 
 pub fn DrapedPath.pieces(self) -> List<Piece> { pieces_of(@parts) }

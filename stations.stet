@@ -5,7 +5,7 @@ part of drape
 // A place on a path. It has no height if it's in a gap.
 pub data Station { distance: F64, position: Point, height: F64? }
 
-// A distance was negative, past the path's end or NaN.
+// A distance was negative, over a hair past the path's end, or NaN.
 pub data BadDistance { distance: F64 }
 
 BadDistance is Shown {
@@ -14,7 +14,8 @@ BadDistance is Shown {
   }
 }
 
-// Returns the station at a distance from the path's start, as measured on the flat map.
+// Returns the station at a distance from the path's start, as measured on the flat map. A distance
+// that's past the end by a hair or less gives the end's station.
 pub fn DrapedPath.station_at(self, distance: F64) -> Station fails BadDistance {
   spec end = @parts[@parts.size - 1].end_distance()
 
@@ -29,11 +30,11 @@ pub fn DrapedPath.station_at(self, distance: F64) -> Station fails BadDistance {
       == any part in @parts { part is :piece(_) and part.spans(result.distance) }
   }
 
-  if not 0.0 <= distance <= @length() { fail BadDistance { distance } }
-  @station_in(@part_at(distance), distance)
+  is_near = distance <= @length() or distance - @length() <= @hair()
+  if not (0.0 <= distance and is_near) { fail BadDistance { distance } }
+  along = if distance > @length() { @length() } else { distance }
+  @station_in(@part_at(along), along)
 }
-
-fn DrapedPath.length(self) -> F64 { @parts[@parts.size - 1].end_distance() }
 
 // Returns the number of the part that a station is in. Several reach its distance where they meet,
 // or are too short to show in the distances, and then a piece comes before any gap.

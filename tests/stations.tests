@@ -80,7 +80,7 @@ test "a trail of many points has a station at its own length" {
 }
 
 test "a distance that isn't on the path is refused" {
-  distance = each(-1.0, -5e-324, 60.5, 60.0.nextafter(61.0), F64.infinity(), F64.nan())
+  distance = each(-1.0, -5e-324, 60.5, 60.000000000061, F64.infinity(), F64.nan())
   expect along(hill).station_at(distance) fails BadDistance { .. }
 }
 
