@@ -1,5 +1,5 @@
 // Fails if rounding builds up along a path of very many parts, so that a length is off by over a
-// hair.
+// hair, or a table lists its end twice.
 
 import drape { Point, Point3, Surface, point, point3 }
 import math { exact_sum }
@@ -61,6 +61,13 @@ fn band(cells: Int, has_verges: Bool) -> Surface {
   surface_of(vertices)
 }
 
+fn lists_end_once(segments: Int) -> Bool {
+  rows = ramp().drape_path(straight(segments)).stations_every(20.0)
+  end = rows[rows.size - 1].station
+  Console.print("10 km in {segments} segments: {rows.size} rows, ending with {end}")
+  rows.size == 501 and end.position == point(6000.0, 8000.0) and end.height == 60.0
+}
+
 fn main() -> u8 {
   staircase =
     List.filled_by(1_000_001, i => point(-F64(i / 2 * 6) / 1e3, F64((i + 1) / 2 * 7) / 1e3))
@@ -71,6 +78,8 @@ fn main() -> u8 {
     is_measured_well("a staircase off the ground", ramp(), staircase),
     is_measured_well("laps past corners", band(1999, has_verges: true), laps),
     is_measured_well("laps past corners, with gaps", band(1999, has_verges: false), laps),
+    lists_end_once(100_000),
+    lists_end_once(1_000_000),
   ]
 
   if verdicts.has(false) { 1 } else { 0 }

@@ -1,5 +1,5 @@
 import drape { BadSpacing, StationRow, point }
-import ./samples { along, points, pyramid, strip }
+import ./samples { along, points, pyramid, strip, surface_of }
 
 const hill = "0,0 20,0 40,5 60,5"
 
@@ -64,6 +64,18 @@ test "a multiple is left out just if it agrees with the length to twelve digits"
   check_table(rows, "0 0.3 0.6 0.9", "0 0.15 0.3 0.45", "- 0.5 0.5 0.5")
   expect along("0,0 100.00000000005,0").stations_every(50.0).size == 3
   expect along("0,0 100.0000000002,0").stations_every(50.0).size == 4
+}
+
+test "at survey coordinates, the end is listed once, unless a multiple is really short of it" {
+  ground = surface_of(["511900,4122900,0 512400,4122900,0 511900,4123400,0"])
+  rows = ground.drape_path(points("512000,4123000 512000,4123040.1 512059.9,4123040.1"))
+    .stations_every(20.0)
+  expect rows.map(row => row.station.distance.round_to(6)) == [0.0, 20.0, 40.0, 60.0, 80.0, 100.0]
+  expect rows[5].station.position == point(512059.9, 4123040.1)
+
+  longer = ground.drape_path(points("512000,4123000 512000,4123040.1 512059.901,4123040.1"))
+    .stations_every(20.0)
+  expect longer[5..].map(row => row.station.distance.round_to(6)) == [100.0, 100.001]
 }
 
 test "a path has two rows however short it is" {
