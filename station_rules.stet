@@ -16,21 +16,22 @@ spec fn are_in_order(parts: [Part]) -> Bool {
 spec fn Part.spans(self, distance: F64) -> Bool { @start_distance() <= distance <= @end_distance() }
 
 // Ten million rows have the multiples from 0 to 9,999,998, and then the end.
-spec fn is_good_spacing(spacing: F64, length: F64) -> Bool {
-  0.0 < spacing < F64.infinity() and is_left_out(9_999_999.0 * spacing, length)
+spec fn is_good_spacing(spacing: F64, length: F64, hair: F64) -> Bool {
+  0.0 < spacing < F64.infinity() and is_left_out(9_999_999.0 * spacing, length, hair)
 }
 
-// A multiple is past the end, or agrees with it to twelve digits.
-spec fn is_left_out(multiple: F64, length: F64) -> Bool { length - multiple <= 1e-12 * multiple }
+// A multiple is past the end, or short of it by a hair or less.
+spec fn is_left_out(multiple: F64, length: F64, hair: F64) -> Bool { length - multiple <= hair }
 
-// The distances are the multiples from 0 up to the first that's left out, and then the end.
-spec fn are_paced(distances: [F64], spacing: F64, length: F64) -> Bool {
+// The distances are 0, the other multiples up to the first that's left out, and then the end.
+spec fn are_paced(distances: [F64], spacing: F64, length: F64, hair: F64) -> Bool {
   last = distances.size - 1
-  0 <= last < 10_000_000
+  1 <= last < 10_000_000
+    and identical(distances[0], 0.0)
     and identical(distances[last], length)
-    and is_left_out(F64(last) * spacing, length)
-    and every i in 0..last {
-      identical(distances[i], F64(i) * spacing) and not is_left_out(distances[i], length)
+    and is_left_out(F64(last) * spacing, length, hair)
+    and every i in 1..last {
+      identical(distances[i], F64(i) * spacing) and not is_left_out(distances[i], length, hair)
     }
 }
 

@@ -99,12 +99,12 @@ BadSpacing is Shown {
 
 // Returns a row for the station at 0, at each whole multiple of the spacing, and at the path's end.
 pub fn DrapedPath.stations_every(self, spacing: F64) -> List<StationRow> fails BadSpacing {
-  claim succeeds == is_good_spacing(spacing, @length())
+  claim succeeds == is_good_spacing(spacing, @length(), hair_of(@parts))
   claim if succeeds { result.size <= 10_000_000 }
 
   // No station is skipped, and the end isn't listed twice.
   claim if succeeds {
-    are_paced(result.map(row => row.station.distance), spacing, @length())
+    are_paced(result.map(row => row.station.distance), spacing, @length(), hair_of(@parts))
   }
 
   // A row and a single station at the same distance agree exactly.
@@ -121,7 +121,7 @@ pub fn DrapedPath.stations_every(self, spacing: F64) -> List<StationRow> fails B
     }
   }
 
-  distances = table_distances(@length(), spacing)
+  distances = table_distances(@length(), @hair(), spacing)
   var rows = List<StationRow>(), reached = 0
   rows.reserve(distances.size)
   for done, distance in distances {
@@ -153,9 +153,9 @@ pub fn DrapedPath.stations_every(self, spacing: F64) -> List<StationRow> fails B
 }
 
 // Each multiple is worked out afresh, since adding up the spacing would add up its rounding too.
-fn table_distances(length: F64, spacing: F64) -> List<F64> fails BadSpacing {
-  claim succeeds == is_good_spacing(spacing, length)
-  claim if succeeds { are_paced(result, spacing, length) }
+fn table_distances(length: F64, hair: F64, spacing: F64) -> List<F64> fails BadSpacing {
+  claim succeeds == is_good_spacing(spacing, length, hair)
+  claim if succeeds { are_paced(result, spacing, length, hair) }
   claim if succeeds and length >= 0.0 {
     every distance in result { 0.0 <= distance <= length }
   }

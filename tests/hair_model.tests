@@ -34,3 +34,16 @@ test "a distance up to a hair past the end gives the last row's station, and no 
   expect path.station_at(end.distance + 0.99 * hair) == end
   expect path.station_at(end.distance + 1.01 * hair) fails BadDistance { .. }
 }
+
+// The spacings put a multiple on the end, or to one side or the other of a hair before it.
+test "a table has the row at 0, each multiple that's over a hair from the end, and the end" (
+  seed: Int,
+) {
+  Trail { path, length, hair } = any_trail(seed)
+  short = min(each(0.0, 0.93, 1.07) * hair, 0.37 * length)
+  spacing = (length - short) / each(1.0, 3.0, 10.0)
+  multiples =
+    List.filled_by(20, i => F64(i + 1) * spacing).filter(multiple => length - multiple > hair)
+  expect path.stations_every(spacing).map(row => row.station.distance)
+    == [0.0] + multiples + [length]
+}
