@@ -36,7 +36,7 @@
 - A window lies within one run of ground. It may start anywhere and turn corners, but never wraps from a closed path's end to its start. Even a crack too thin to show in the distances ends a run.
 - Up and down count alike for the steepest window, and the first wins a tie. Grades that differ by no more than rounding can explain are a tie, as on a trail that comes back the way it went. Grades that are over 1e-9 apart never are.
 - A window is steep if it rises or falls by more than the limit times its length, plus the allowance. With no allowance that compares the reported `grade` with the limit, so a rise of 29 in 100 equals a limit of 0.29.
-- Steep windows that overlap or touch are one stretch, whether they rise or fall. Within a run, ends whose distances agree to twelve digits touch.
+- Steep windows that overlap or touch are one stretch, whether they rise or fall. Within a run, ends touch if the second is past the first by no more than 1e-12 of the first's distance.
 - If a piece is too short to show in the distances, a stretch that ends partway along it has all of it.
 - A run is too short to judge if its end's distance less its start's, as reported, is under the window's length.
 - A summit counts toward the climb if, each way within its run, the ground drops more than the threshold below it before rising above it, and a hollow likewise. A run's start and end always count. A threshold of 0 gives the totals' climb and descent to the last bit.
@@ -44,5 +44,5 @@
 - A station has a height just if a piece reaches its distance, as reported, so the two ends of a gap have the ground's. A station in a gap is still given, and still has its row.
 - If several pieces reach a station's distance, as on the two sides of a crack too thin to show in the distances, it's at the first place on them. But a path that ends on ground has its last station at its very end.
 - A row's grade is its height less the row before's, over the difference in their distances. Rounding never takes it outside the slopes of the pieces between them, so within one piece it's that piece's `slope`. It has none if there's a gap between the two, however thin.
-- A table has rows at 0, at each whole multiple of the spacing, and at the path's end. A multiple is left out if it's short of the end by no more than 1e-12 of itself, which is what twelve digits means for stretches too.
+- A table always has a row at 0 and one at the end, even if the whole path is shorter than a hair.
 - A spacing has to be finite and over 0, and may make ten million rows, counting both ends, but no more.

@@ -135,7 +135,7 @@ steepest from (20, 5)
 
 **A station in a gap has no height, and no grade is measured across a gap,** even one that falls between two rows which both have heights. A gap's two ends count as ground, where a piece meets them.
 
-A multiple that agrees with the path's length to twelve digits is left out, so that the end is listed once. The end is at the last part's `end_distance`. A distance that's past it by a hair or less gives the end's station, as the table's last row has it, so you can pass the totals' plan length plus gap length. One that's further, negative or NaN fails with `BadDistance`. A spacing that isn't finite and over 0, or would make over ten million rows, fails with `BadSpacing`. Each holds the number that was refused.
+A multiple that's short of the end by a hair or less is left out, so that the end is listed once. The row at 0 always stays. The end is at the last part's `end_distance`. A distance that's past it by a hair or less gives the end's station, as the table's last row has it, so you can pass the totals' plan length plus gap length. One that's further, negative or NaN fails with `BadDistance`. A spacing that isn't finite and over 0, or would make over ten million rows, fails with `BadSpacing`. Each holds the number that was refused.
 
 ## Exactness
 There's no tolerance to set. Which triangle a stretch is on is decided exactly, for the F64s that you pass, and each coordinate and slope that comes out is the nearest F64 to the true one. So:
@@ -167,7 +167,7 @@ Two more things are only tested, and the proofs below take them as given:
 | `sustained_steeper_than` | It fails just if one of its numbers is bad. Of the runs of ground that were found, `too_short` has just those shorter than the window. A path with no piece over the limit has no stretch. | That steep ground is reported at all: that stretches hold every steep window and nothing else, and never cross a gap. How the allowance is applied. A stretch's ends, totals and steepest window. Which failure is given. |
 | `climb_without_bumps` | A threshold is refused just if it's negative or NaN. The climb and descent are capped at those of `totals`, and equal them at a threshold of 0. | Which summits and hollows count. That climb less descent stays the same, up to rounding, and that a larger threshold never gives more climb. |
 | `station_at` | A distance is refused just if it's negative, over a hair past the end, or NaN. The station has that distance, or the end's if that's less. It has a height just if a piece reaches its distance. | The station's position and height, and so that it's on your path. |
-| `stations_every` | A spacing is refused just if it isn't finite and over 0, or would make over ten million rows. There's a row at 0, at each multiple before the end and at the end, except for a multiple that agrees with the end to twelve digits. Each row's station is exactly that of `station_at`. The first row has no grade, and no grade crosses a gap. | That no station is repeated. The end can be listed twice, on a very long path or at survey coordinates (see REVIEWS.md). The grades' values, and that a row with no gap since the row before has one. That a crack too thin to show in the distances stops a grade when a row is right on it. |
+| `stations_every` | A spacing is refused just if it isn't finite and over 0, or would make over ten million rows. There's a row at 0, at each multiple that's over a hair short of the end, and at the end, and there are no others. Each row's station is exactly that of `station_at`. The first row has no grade, and no grade crosses a gap. | That no station is repeated, which needs the end's distance to be within a hair of the true length. The grades' values, and that a row with no gap since the row before has one. That a crack too thin to show in the distances stops a grade when a row is right on it. |
 | `totals`, `profile`, `areas` | Nothing. | All of it. |
 
 Besides examples, the tests compare the package with independent models, on random terrain with holes:
@@ -177,7 +177,7 @@ Besides examples, the tests compare the package with independent models, on rand
 - Exact models say which surfaces and polygons are valid, and the package has to accept just those.
 - Totals, stretches and profiles are worked out again from a path's parts.
 - Windows and sustained stretches match a whole-number model on strips of ground, and are checked against sampled windows elsewhere. Climb without the bumps matches a model that looks both ways from every vertex of a strip.
-- On decimal grids, at 0 and at survey coordinates, lengths are within a hair of the route that was drawn. test/lengths.sh checks that for a million points, and for a million parts that just miss corners.
+- On decimal grids, at 0 and at survey coordinates, lengths and a table's rows match the route that was drawn. test/lengths.sh checks the lengths for a million points, and for a million parts that just miss corners.
 - Stations match a model that paces out the route as it was drawn, and takes heights from the triangles' corners.
 
 These use coordinates on or near a small lattice, some at very large and small scales. Slopes aside, coordinates of wildly mixed sizes only get looser checks, such as that the parts add up, and so do large surfaces.

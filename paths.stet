@@ -198,6 +198,8 @@ fn DrapedPath.length(self) -> F64 { @parts[@parts.size - 1].end_distance() }
 
 // A length that rounding may explain. It grows with the coordinates, as their rounding does.
 fn DrapedPath.hair(self) -> F64 {
+  claim identical(result, hair_of(@parts)) and not result < 0.0
+
   end = @parts[@parts.size - 1].end()
   1e-12 * max(@length(), max(end.x.abs(), end.y.abs()))
 }

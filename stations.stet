@@ -98,6 +98,7 @@ BadSpacing is Shown {
 }
 
 // Returns a row for the station at 0, at each whole multiple of the spacing, and at the path's end.
+// Any other multiple than 0 is left out if it's short of the end by a hair or less.
 pub fn DrapedPath.stations_every(self, spacing: F64) -> List<StationRow> fails BadSpacing {
   claim succeeds == is_good_spacing(spacing, @length(), hair_of(@parts))
   claim if succeeds { result.size <= 10_000_000 }
@@ -156,21 +157,21 @@ pub fn DrapedPath.stations_every(self, spacing: F64) -> List<StationRow> fails B
 fn table_distances(length: F64, hair: F64, spacing: F64) -> List<F64> fails BadSpacing {
   claim succeeds == is_good_spacing(spacing, length, hair)
   claim if succeeds { are_paced(result, spacing, length, hair) }
-  claim if succeeds and length >= 0.0 {
+  claim if succeeds and length >= 0.0 and not hair < 0.0 {
     every distance in result { 0.0 <= distance <= length }
   }
 
   // The end takes a row, so the multiple numbered max_rows - 1 would be one too many.
-  if not 0.0 < spacing < F64.infinity() or not reaches(F64(max_rows - 1) * spacing, length) {
+  if not 0.0 < spacing < F64.infinity() or not length - F64(max_rows - 1) * spacing <= hair {
     fail BadSpacing { spacing }
   }
 
-  var distances = List<F64>()
+  var distances: List<F64> = [0.0]
   loop {
-    invariant distances.size < max_rows
+    invariant 0 < distances.size < max_rows
 
     multiple = F64(distances.size) * spacing
-    if reaches(multiple, length) { break }
+    if length - multiple <= hair { break }
     distances.push(multiple)
   }
 

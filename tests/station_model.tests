@@ -58,7 +58,9 @@ fn Survey.check(self, station: Station) {
 
 fn Survey.check_table(self, spacing: F64) {
   rows = @path.stations_every(spacing * @unit)
-  expect rows.size == (@length() / spacing * (1.0 - 1e-12)).ceil().to_int().map(n => n + 1)
+  last = @route[@route.size - 1]
+  hair = 1e-12 * max(@length(), max(last.x.abs(), last.y.abs()))
+  expect rows.size == ((@length() - hair) / spacing).ceil().to_int().map(n => n + 1)
   for i, row in rows {
     @check(row.station)
     distance = row.station.distance
@@ -67,7 +69,6 @@ fn Survey.check_table(self, spacing: F64) {
       expect distance == F64(i) * spacing * @unit
     } else {
       expect distance == @path.parts.last()?.end_distance()
-      last = @route[@route.size - 1]
       expect row.station.position == point(last.x * @unit, last.y * @unit)
     }
 

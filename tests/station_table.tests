@@ -59,7 +59,7 @@ test "a bump between two rows doesn't show" {
   check_table(rows, "0 15 30", "0 0 0", "- 0 0")
 }
 
-test "a multiple is left out just if it agrees with the length to twelve digits" {
+test "a multiple is left out just if it's short of the end by a hair or less" {
   rows = along("0,0 0.9,0.45").stations_every(0.3)
   check_table(rows, "0 0.3 0.6 0.9", "0 0.15 0.3 0.45", "- 0.5 0.5 0.5")
   expect along("0,0 100.00000000005,0").stations_every(50.0).size == 3
@@ -120,10 +120,9 @@ test "a refusal names the spacing" {
     == "a spacing has to be finite and over 0, and make at most ten million rows, unlike -1"
 }
 
-// At survey coordinates, a trail that's meant to be 100 m long may be a hair longer.
-test "rows that are a hair apart on high ground have the ground's grade" {
+test "rows that are just over a hair apart on high ground have the ground's grade" {
   ground = strip(each("4e6,800 4000200,810", "4e6,805 4000100,805 4000200,810"))
-  rows = ground.drape_path(points("4e6,5 4000100.0000000005,5")).stations_every(20.0)
+  rows = ground.drape_path(points("4e6,5 4000100.0000041,5")).stations_every(20.0)
   expect rows.size == 7 and rows[6].grade == 0.05
 }
 
