@@ -1,5 +1,5 @@
-import drape { BadLimit, DrapedPath, Totals }
-import ./samples { broken_pyramid, points, pyramid, surface_of }
+import drape { BadLimit, DrapedPath, Surface, Totals }
+import ./samples { along, broken_pyramid, points, points3, pyramid, surface_of }
 
 test "crossing a hill is longer than the map says" {
   expect pyramid().drape_path(points("0,4 6,4")).totals()
@@ -68,6 +68,21 @@ test "a ramp that's built exactly to the limit is never over it" {
 test "a 6% ramp isn't steeper than 6%, though the path's length is rounded" {
   path = surface_of(["0,0,0 100,0,6 0,100,0"]).drape_path(points("0.1,1 1.1,1"))
   expect steep(path, 0.06).is_empty()
+}
+
+test "a level trail isn't steep where it passes the toe of a bank" {
+  corners = points3("10,3.3,0 0,0,0 20,0,0 20,20,0 15,20,0 10,20,15 5,20,0 0,20,0")
+  bank = Surface(corners, List.filled_by(7, i => [0, i + 1, (i + 1) % 7 + 1]))
+  path = bank.drape_path(points("0,3.2 20,3.4"))
+  expect path.totals().steepest == 0.0 and steep(path, 0.1).is_empty()
+  expect path.pieces().size == 6 and path.pieces().any(piece => piece.slope > 3.0)
+}
+
+test "a wall that's under a hair wide is steep, since it's long over the ground" {
+  path = along("0,0 10,0 10.000000000001,5 20,5")
+  [stretch] = path.steeper_than(0.1) else panic("it has one")
+  expect stretch.totals.climb == 5.0
+  expect path.totals().steepest is some(slope) and slope.is_near(5e12, 1e10)
 }
 
 test "a limit that would hide every slope, or report level ground, is refused" {
