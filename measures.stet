@@ -21,7 +21,29 @@ pub fn Piece.surface_length(self) -> F64 { @plan_length().hypot(@end.z - @start.
 
 pub fn Gap.length(self) -> F64 { @start.distance_to(@end) }
 
-pub fn DrapedPath.totals(self) -> Totals { totals_of(@parts) }
+pub fn DrapedPath.totals(self) -> Totals {
+  claim is_steepest(result.steepest, @parts, hair_of(@parts))
+
+  totals_of(@parts)
+}
+
+// It's the greatest slope of the pieces that count, or none if there are none.
+spec fn is_steepest(steepest: F64?, parts: [Part], hair: F64) -> Bool {
+  slope = steepest else return every part in parts { part is :gap(_) }
+  (any part in parts {
+    part is :piece(piece) and counts(piece, parts, hair) and identical(piece.slope.abs(), slope)
+  })
+    and every part in parts {
+      if part is :piece(piece) and counts(piece, parts, hair) { not piece.slope.abs() > slope }
+    }
+}
+
+// A piece that's a hair long or less only counts if they all are.
+spec fn counts(piece: Piece, parts: [Part], hair: F64) -> Bool {
+  piece.surface_length() > hair or every part in parts {
+    if part is :piece(other) { not other.surface_length() > hair }
+  }
+}
 
 fn totals_of(parts: [Part]) -> Totals {
   var totals = Totals {}, plan = ExactSum(), surface = ExactSum(), gaps = ExactSum()
@@ -93,10 +115,22 @@ BadLimit is Shown {
 pub fn DrapedPath.steeper_than(self, limit: F64) -> List<Stretch> fails BadLimit {
   claim succeeds == (limit >= 0.0)
 
-  // Each steep piece is in a stretch, and nothing else is.
+  // Each is a whole run of steep pieces, and is over a hair long.
   claim if succeeds {
-    every at, part in @parts {
-      is_steep(part, limit) == any stretch in result { stretch.first <= at < stretch.end }
+    every stretch in result {
+      is_steep_run(@parts, stretch.first, stretch.end, limit)
+        and is_long(@parts, stretch.first, stretch.end)
+    }
+  }
+
+  // Every such run is reported.
+  claim if succeeds {
+    every first in 0..@parts.size {
+      every end in 0..=@parts.size {
+        if is_steep_run(@parts, first, end, limit) and is_long(@parts, first, end) {
+          any stretch in result { stretch.first == first and stretch.end == end }
+        }
+      }
     }
   }
 
@@ -119,6 +153,18 @@ pub fn DrapedPath.steeper_than(self, limit: F64) -> List<Stretch> fails BadLimit
 
 spec fn is_steep(part: Part, limit: F64) -> Bool {
   part is :piece(piece) and (piece.slope > limit or piece.slope < -limit)
+}
+
+// The parts numbered first..end are steep, and those on each side of them aren't.
+spec fn is_steep_run(parts: [Part], first: Int, end: Int, limit: F64) -> Bool {
+  0 <= first < end <= parts.size
+    and (every at in first..end { is_steep(parts[at], limit) })
+    and (first == 0 or not is_steep(parts[first - 1], limit))
+    and (end == parts.size or not is_steep(parts[end], limit))
+}
+
+spec fn is_long(parts: [Part], first: Int, end: Int) -> Bool {
+  0 <= first <= end <= parts.size and totals_of(parts[first..end]).surface_length > hair_of(parts)
 }
 
 // The items numbered first..end.

@@ -1,7 +1,7 @@
 // Checks what's promised to within a hair, on ground and trails that are typed in decimals. Such a
 // trail misses the corners that it's meant to go through, and isn't quite as long as it's meant to.
 
-import drape { BadDistance, DrapedPath, Point, point }
+import drape { BadDistance, DrapedPath, Piece, Point, point }
 import math { exact_sum }
 import random
 import ./worlds { Vertex, any_route, any_world }
@@ -46,4 +46,45 @@ test "a table has the row at 0, each multiple that's over a hair from the end, a
     List.filled_by(20, i => F64(i + 1) * spacing).filter(multiple => length - multiple > hair)
   expect path.stations_every(spacing).map(row => row.station.distance)
     == [0.0] + multiples + [length]
+}
+
+// Only the pieces that are over a hair long count, if there are any.
+fn steepest_of(pieces: [Piece], hair: F64) -> F64? {
+  long = pieces.filter(piece => piece.surface_length() > hair)
+  (if long.is_empty() { pieces.list() } else { long }).map(piece => piece.slope.abs()).max()
+}
+
+test "the steep stretches are just those over a hair long, and no sliver is the steepest" (
+  seed: Int,
+) {
+  Trail { path, hair, .. } = any_trail(seed)
+  expect path.totals().steepest == steepest_of(path.pieces(), hair)
+
+  limit = each(0.0, 0.25, 0.5)
+  var expected = List<(Int, Int, F64?)>(), first = 0
+  for run in path.parts.chunks_by(part => part is :piece(piece) and piece.slope.abs() > limit) {
+    pieces = run.filter_map(part => if part is :piece(piece) { piece } else { none })
+    if pieces.any(piece => piece.slope.abs() > limit)
+        and pieces.sum(piece => piece.surface_length()) > hair {
+      expected.push((first, first + run.size, steepest_of(pieces, hair)))
+    }
+
+    first += run.size
+  }
+
+  expect path.steeper_than(limit).map(s => (s.first, s.end, s.totals.steepest)) == expected
+}
+
+// On the lattice itself a trail hits its corners exactly, and so has no slivers.
+test "a trail in decimals is as steep as the same trail in whole numbers" (seed: Int) {
+  var rng = random.new(seed)
+  (world, route) = (any_world(edit rng, halves: false), any_route(edit rng))
+  whole = world.surface(1.0).drape_path(route.map(v => v.scaled(1.0)))
+  decimal = world.surface(0.3).drape_path(route.map(v => v.scaled(0.3)))
+
+  // A trail along the rim may be just off the ground.
+  if not decimal.totals().gap_length.is_near(0.3 * whole.totals().gap_length, 1e-9) { return }
+  steepest = whole.totals().steepest else return
+  expect decimal.totals().steepest is some(slope) and slope.is_near(steepest, 1e-9)
+  expect decimal.steeper_than(steepest + 1e-9).is_empty()
 }

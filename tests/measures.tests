@@ -1,5 +1,5 @@
 import drape { BadLimit, DrapedPath, Surface, Totals }
-import ./samples { along, broken_pyramid, points, points3, pyramid, surface_of }
+import ./samples { along, broken_pyramid, points, points3, pyramid, strip, surface_of }
 
 test "crossing a hill is longer than the map says" {
   expect pyramid().drape_path(points("0,4 6,4")).totals()
@@ -83,6 +83,26 @@ test "a wall that's under a hair wide is steep, since it's long over the ground"
   [stretch] = path.steeper_than(0.1) else panic("it has one")
   expect stretch.totals.climb == 5.0
   expect path.totals().steepest is some(slope) and slope.is_near(5e12, 1e10)
+}
+
+// These paths are 20 long, so their hair is 2e-11.
+test "a step is left out of the stretches and the steepest slopes just if it's a hair long or less" {
+  low = along("-10,0 0,0 1e-20,1.9e-11 10,2")
+  expect steep(low, 0.5).is_empty() and steep(low, 0.1) == [(10.0, 20.0)]
+  sustained = low.sustained_steeper_than(0.1, 4.0).stretches[0]
+  for totals in [low.totals(), low.steeper_than(0.1)[0].totals, sustained.totals] {
+    expect totals.steepest is some(slope) and slope.is_near(0.2, 1e-9)
+  }
+
+  // Each of this step's two pieces is under a hair long, but together they're over it.
+  [stretch] = along("-10,0 0,0 1e-20,2.1e-11 10,2").steeper_than(0.5) else panic("it has one")
+  expect stretch.totals.steepest is some(slope) and slope.is_near(2.1e9, 1.0)
+}
+
+test "a path whose only ground is a sliver has that sliver's slope, and no stretch" {
+  path = strip("0,0 1e-20,1e-20").drape_path(points("-10,5 10,5"))
+  expect path.totals().steepest == 1.0 and steep(path, 0.1).is_empty()
+  expect path.totals().plan_length == 1e-20
 }
 
 test "a limit that would hide every slope, or report level ground, is refused" {
