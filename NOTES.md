@@ -9,7 +9,7 @@
 2. Every piece lies in the one triangle that it names, at that triangle's heights, so it never cuts through a hill.
 3. A line that follows a shared edge appears only once.
 4. Missing ground is never given a height, and ground that's there is never reported as missing.
-5. I'm told of every stretch that's steeper than my limit, and of no other.
+5. I'm told of every stretch that's steeper than my limit and more than a hair long over the ground, and of no other.
 6. A surface that has two heights at one position is refused.
 7. Every steep window lies within a reported stretch, and stretches are made of nothing but steep windows.
 8. Rounding may move a figure in its last digits, but never makes a window steep when none of its pieces is over the limit.
@@ -28,6 +28,7 @@
 - Distances are measured on the flat map, and go on across gaps. Climb and surface length leave gaps out.
 - Totals measure each part along its segment, so they may differ a little from the sum of the parts' own lengths, which follow the rounded vertices.
 - A slope that equals the limit isn't steep. The comparison uses the reported `slope`, which is the nearest F64 to the true one, so a rise of 6 in 100 equals a limit of 0.06.
+- A stretch's length over the ground is its totals' `surface_length`, so pieces that are each under a hair long may make one together. A sliver of gap or of gentle ground still ends a stretch.
 - A steep climb and the steep descent after it are one stretch.
 - A triangle's corner may lie on another's edge if it's exactly on it from above, and has the nearest F64 to that edge's height. A corner a hair inside is an overlap, and one a hair outside leaves a crack. Along such an edge, the two sides' heights may differ by that rounding, and pieces that meet share the first one's vertex. `height_at` uses the triangle that was given first.
 - A polygon's rings may touch at points. A spike, a side that doubles back over itself, a ring with no area, and a hole that's even partly outside the outline or inside another hole are refused.
@@ -37,6 +38,7 @@
 - Up and down count alike for the steepest window, and the first wins a tie. Grades that differ by no more than rounding can explain are a tie, as on a trail that comes back the way it went. Grades that are over 1e-9 apart never are.
 - A window is steep if it rises or falls by more than the limit times its length, plus the allowance. With no allowance that compares the reported `grade` with the limit, so a rise of 29 in 100 equals a limit of 0.29.
 - Steep windows that overlap or touch are one stretch, whether they rise or fall. Within a run, ends touch if the second is past the first by no more than 1e-12 of the first's distance.
+- A sustained stretch is reported however short it is, as rule 7 asks. For its steepest slope, a piece that it ends partway along is only as long as the part that it has.
 - If a piece is too short to show in the distances, a stretch that ends partway along it has all of it.
 - A run is too short to judge if its end's distance less its start's, as reported, is under the window's length.
 - A summit counts toward the climb if, each way within its run, the ground drops more than the threshold below it before rising above it, and a hollow likewise. A run's start and end always count. A threshold of 0 gives the totals' climb and descent to the last bit.

@@ -42,7 +42,7 @@ demo/main.stet is a longer example.
 | `path.pieces()`, `path.gaps()` | Just one kind of part. |
 | `path.totals()` | Plan length, surface length, gap length, climb, descent and the steepest slope. |
 | `path.profile()` | Heights by distance, as one line for each unbroken run of ground. |
-| `path.steeper_than(limit)` | The stretches that rise or fall more steeply than the limit, each with its own totals. |
+| `path.steeper_than(limit)` | The stretches that rise or fall more steeply than the limit, and are over a hair long, each with its own totals. |
 | `path.steepest_window(length)` | The two distances and the grade of the steepest window of that length, up or down, or none if no window fits. The first wins a tie. |
 | `path.sustained_steeper_than(limit, window, allowance)` | The `stretches` that steep windows make up, each with its two distances, its two 3D ends, its totals and its steepest window. With them come the runs of ground that are `too_short` to judge. The allowance is 0 if you leave it out. |
 | `path.climb_without_bumps(threshold)` | Climb and descent, counting just the summits and hollows that stand out by more than the threshold on both sides. |
@@ -55,6 +55,8 @@ demo/main.stet is a longer example.
 All three axes have the same unit, so project longitudes and latitudes first. A slope is rise over run: 0.1 is a 10% grade. Coordinates have to be within ±1e100, which keeps areas from overflowing.
 
 **A path's hair is 1e-12 times the largest of its length and its last point's x and y,** ignoring sign. That's about 4 microns at survey coordinates. The end's distance, and the totals' plan length plus gap length, are within a hair of the true length, even with a million points.
+
+A trail that just misses a corner, as one that's typed in decimals often does, has a sliver on the triangle beside it. So `path.steeper_than` leaves out a stretch that's a hair long or less over the ground. And in any totals, a piece that short is never the steepest slope, unless all of their pieces are that short. A wall is still steep however thin it is, since it's long over the ground.
 
 ## Grade over a distance, and climb without the bumps
 On a noisy survey, single pieces are often steep, and every bump adds to the climb. For a standard such as "no more than 10% over any 10 m", judge windows instead. A window is any part of the path of one length on the flat map, within one unbroken run of ground. Its grade is its end's height less its start's, over that length.
@@ -162,13 +164,14 @@ Two more things are only tested, and the proofs below take them as given:
 | `drape_path`, from above | The parts run from the first point to the last, through all the others in order, with no break. Each names its segment, and starts at the distance where the one before it ended. Pieces that meet share a vertex. A path is refused just if a point is out of range or it has no two different points. | That the vertices between your points are on the line and in order, and so that nothing is doubled. |
 | `drape_path`, on the ground | The ground that was found under a segment is covered once, even on a shared edge, and no gap is on it. A piece is within the triangle that it names, and has that triangle's slope and heights, though it may take its first height from the piece before. | Finding the triangles under a segment, and where it enters and leaves each. Which one gets a shared edge. |
 | `drape_polygon` | Patches are in the order of their triangles. Each has its triangle's slope, and every vertex has that triangle's height for its position before rounding. | That patches stay inside their triangles, and with the gaps make up the polygon. That gaps have no ground. Which polygons are refused. |
-| `steeper_than` | A path's stretches hold every piece whose slope is over the limit and nothing else, and no two overlap or could be joined. A polygon's steep patches are just those whose slope is over the limit. A limit is refused just if it's negative or NaN. | A stretch's distances and totals. |
+| `steeper_than` | A path's stretches are just the whole runs of pieces whose slopes are over the limit, less those whose totals make them a hair long or less. They're in order, and no two overlap. A polygon's steep patches are just those whose slope is over the limit. A limit is refused just if it's negative or NaN. | A stretch's distances and totals, and so the length that it's judged by. |
 | `steepest_window` | A length is refused just if it isn't finite and over 0. | The window that it gives, ties, and when it gives none. |
 | `sustained_steeper_than` | It fails just if one of its numbers is bad. Of the runs of ground that were found, `too_short` has just those shorter than the window. A path with no piece over the limit has no stretch. | That steep ground is reported at all: that stretches hold every steep window and nothing else, and never cross a gap. How the allowance is applied. A stretch's ends, totals and steepest window. Which failure is given. |
 | `climb_without_bumps` | A threshold is refused just if it's negative or NaN. The climb and descent are capped at those of `totals`, and equal them at a threshold of 0. | Which summits and hollows count. That climb less descent stays the same, up to rounding, and that a larger threshold never gives more climb. |
 | `station_at` | A distance is refused just if it's negative, over a hair past the end, or NaN. The station has that distance, or the end's if that's less. It has a height just if a piece reaches its distance. | The station's position and height, and so that it's on your path. |
 | `stations_every` | A spacing is refused just if it isn't finite and over 0, or would make over ten million rows. There's a row at 0, at each multiple that's over a hair short of the end, and at the end, and there are no others. Each row's station is exactly that of `station_at`. The first row has no grade, and no grade crosses a gap. | That no station is repeated, which needs the end's distance to be within a hair of the true length. The grades' values, and that a row with no gap since the row before has one. That a crack too thin to show in the distances stops a grade when a row is right on it. |
-| `totals`, `profile`, `areas` | Nothing. | All of it. |
+| `totals` | The steepest slope is the greatest of the pieces whose `surface_length` is over a hair, or of all the pieces if there are no such. | The lengths, climb and descent, and a piece's `surface_length`. |
+| `profile`, `areas` | Nothing. | All of it. |
 
 Besides examples, the tests compare the package with independent models, on random terrain with holes:
 - Paths' vertices and single heights match whole-number fractions to the last bit, and each piece has to be on the triangle that NOTES.md gives it.
@@ -178,6 +181,7 @@ Besides examples, the tests compare the package with independent models, on rand
 - Totals, stretches and profiles are worked out again from a path's parts.
 - Windows and sustained stretches match a whole-number model on strips of ground, and are checked against sampled windows elsewhere. Climb without the bumps matches a model that looks both ways from every vertex of a strip.
 - On decimal grids, at 0 and at survey coordinates, lengths and a table's rows match the route that was drawn. test/lengths.sh checks the lengths for a million points, and for a million parts that just miss corners.
+- A trail on a 0.3 m grid is as steep as the same one in whole numbers.
 - Stations match a model that paces out the route as it was drawn, and takes heights from the triangles' corners.
 
 These use coordinates on or near a small lattice, some at very large and small scales. Slopes aside, coordinates of wildly mixed sizes only get looser checks, such as that the parts add up, and so do large surfaces.

@@ -8,8 +8,11 @@ pub data Totals {
   surface_length: F64 = 0.0,  // Their length over the ground.
   gap_length: F64 = 0.0,
   climb: F64 = 0.0,
-  descent: F64 = 0.0,     // This is positive too.
-  steepest: F64? = none,  // The greatest slope up or down, or none if there are no pieces.
+  descent: F64 = 0.0,  // This is positive too.
+
+  // The greatest slope up or down, or none if there are no pieces. A piece that's a hair long or
+  // less over the ground only counts if they all are.
+  steepest: F64? = none,
 }
 
 // A point of an elevation profile. Its distance is from the path's start, on the flat map.
@@ -24,29 +27,33 @@ pub fn Gap.length(self) -> F64 { @start.distance_to(@end) }
 pub fn DrapedPath.totals(self) -> Totals {
   claim is_steepest(result.steepest, @parts, hair_of(@parts))
 
-  totals_of(@parts)
-}
-
-// It's the greatest slope of the pieces that count, or none if there are none.
-spec fn is_steepest(steepest: F64?, parts: [Part], hair: F64) -> Bool {
-  slope = steepest else return every part in parts { part is :gap(_) }
-  (any part in parts {
-    part is :piece(piece) and counts(piece, parts, hair) and identical(piece.slope.abs(), slope)
-  })
-    and every part in parts {
-      if part is :piece(piece) and counts(piece, parts, hair) { not piece.slope.abs() > slope }
-    }
+  totals_of(@parts, @hair())
 }
 
 // A piece that's a hair long or less only counts if they all are.
-spec fn counts(piece: Piece, parts: [Part], hair: F64) -> Bool {
-  piece.surface_length() > hair or every part in parts {
-    if part is :piece(other) { not other.surface_length() > hair }
+spec fn is_steepest(steepest: F64?, parts: [Part], hair: F64) -> Bool {
+  if any part in parts { part is :piece(piece) and piece.surface_length() > hair } {
+    is_steepest_where(steepest, parts, piece => piece.surface_length() > hair)
+  } else {
+    is_steepest_where(steepest, parts, _ => true)
   }
 }
 
-fn totals_of(parts: [Part]) -> Totals {
-  var totals = Totals {}, plan = ExactSum(), surface = ExactSum(), gaps = ExactSum()
+// It's the greatest slope, up or down, of the pieces that count, or none if none do.
+spec fn is_steepest_where(steepest: F64?, parts: [Part], counts: fn(Piece) -> Bool) -> Bool {
+  slope = steepest else return not any part in parts { part is :piece(piece) and counts(piece) }
+  (any part in parts {
+    part is :piece(piece) and counts(piece) and identical(piece.slope.abs(), slope)
+  })
+    and not any part in parts {
+      part is :piece(piece) and counts(piece) and piece.slope.abs() > slope
+    }
+}
+
+fn totals_of(parts: [Part], hair: F64) -> Totals {
+  claim is_steepest(result.steepest, parts, hair)
+
+  var climb = 0.0, descent = 0.0, plan = ExactSum(), surface = ExactSum(), gaps = ExactSum()
   for straight in parts.chunks_by(part => part.segment()) {
     // Rounded vertices zigzag about their segment, so only the progress along it counts.
     heading = heading_of(straight[0].start(), straight[straight.size - 1].end())
@@ -57,21 +64,45 @@ fn totals_of(parts: [Part]) -> Totals {
         :gap(_) => gaps.add(run)
         :piece(piece) => {
           rise = piece.rise()
-          if rise > 0.0 { totals.climb += rise } else { totals.descent -= rise }
+          if rise > 0.0 { climb += rise } else { descent -= rise }
           plan.add(run)
           surface.add(run.hypot(rise))
-          totals.steepest = max(totals.steepest else 0.0, piece.slope.abs())
         }
       }
     }
   }
 
   Totals {
-    ..totals,
     plan_length: plan.value(),
     surface_length: surface.value(),
     gap_length: gaps.value(),
+    climb,
+    descent,
+    steepest: steepest_slope(parts, hair),
   }
+}
+
+// A line that just misses a corner has a sliver on a triangle that it was never meant to cross.
+fn steepest_slope(parts: [Part], hair: F64) -> F64? {
+  claim is_steepest(result, parts, hair)
+
+  steepest_where(parts, piece => piece.surface_length() > hair)
+    else steepest_where(parts, _ => true)
+}
+
+fn steepest_where(parts: [Part], passes: fn(Piece) -> Bool) -> F64? {
+  claim is_steepest_where(result, parts, passes)
+
+  var steepest: F64? = none
+  for at, part in parts {
+    invariant is_steepest_where(steepest, parts[..at], passes)
+
+    :piece(piece) = part else continue
+    is_steeper = if steepest is some(slope) { piece.slope.abs() > slope } else { true }
+    if is_steeper and passes(piece) { steepest = piece.slope.abs() }
+  }
+
+  steepest
 }
 
 // Returns a step of length 1 from one point toward another, or no step if they're the same.
@@ -111,7 +142,8 @@ BadLimit is Shown {
 }
 
 // Returns the stretches where the path rises or falls more steeply than the limit, in order. A gap
-// ends a stretch, and so does a piece that's exactly at the limit.
+// ends a stretch, and so does a piece that's exactly at the limit. A stretch that's a hair long or
+// less over the ground is left out.
 pub fn DrapedPath.steeper_than(self, limit: F64) -> List<Stretch> fails BadLimit {
   claim succeeds == (limit >= 0.0)
 
@@ -142,13 +174,18 @@ pub fn DrapedPath.steeper_than(self, limit: F64) -> List<Stretch> fails BadLimit
 
   if not limit >= 0.0 { fail BadLimit {} }
   runs = runs_where(@parts, part => part is :piece(piece) and piece.slope.abs() > limit)
-  runs.map(run => Stretch {
+  prove every run in runs { is_steep_run(@parts, run.first, run.end, limit) }
+
+  hair = @hair()
+  stretches = runs.map(run => Stretch {
     first: run.first,
     end: run.end,
     start_distance: @parts[run.first].start_distance(),
     end_distance: @parts[run.end - 1].end_distance(),
-    totals: totals_of(@parts[run.first..run.end]),
+    totals: totals_of(@parts[run.first..run.end], hair),
   })
+
+  stretches.filter(stretch => stretch.totals.surface_length > hair)
 }
 
 spec fn is_steep(part: Part, limit: F64) -> Bool {
@@ -164,7 +201,8 @@ spec fn is_steep_run(parts: [Part], first: Int, end: Int, limit: F64) -> Bool {
 }
 
 spec fn is_long(parts: [Part], first: Int, end: Int) -> Bool {
-  0 <= first <= end <= parts.size and totals_of(parts[first..end]).surface_length > hair_of(parts)
+  0 <= first <= end <= parts.size
+    and totals_of(parts[first..end], hair_of(parts)).surface_length > hair_of(parts)
 }
 
 // The items numbered first..end.
@@ -178,6 +216,9 @@ fn runs_where<T>(items: [T], passes: fn(T) -> Bool) -> List<Run> {
 
   claim every run in result { 0 <= run.first < run.end <= items.size }
   claim every i in 1..result.size { result[i - 1].end < result[i].first }
+  claim every j in 0..result.size {
+    every i in 0..j { result[i].end < result[j].first }
+  }
 
   var runs = List<Run>(), first = 0
   for at, item in items {

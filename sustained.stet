@@ -54,7 +54,7 @@ pub fn DrapedPath.sustained_steeper_than(
     start_distance = @parts[run.first].start_distance()
     end_distance = @parts[run.end - 1].end_distance()
     if end_distance - start_distance >= window {
-      stretches.append(stretches_along(@pieces_in(run), window, cutoff))
+      stretches.append(stretches_along(@pieces_in(run), window, cutoff, @hair()))
     } else {
       too_short.push(ShortRun { start_distance, end_distance })
     }
@@ -88,7 +88,7 @@ fn cutoff_grade(limit: F64, length: F64, allowance: F64) -> F64 {
 // Where a stretch is. It's steep at none of its run's stops but those numbered first..end.
 data Extent { first: Int, end: Int, start_distance: F64, end_distance: F64 }
 
-fn stretches_along(pieces: [Piece], length: F64, cutoff: F64) -> List<SustainedStretch> {
+fn stretches_along(pieces: [Piece], length: F64, cutoff: F64, hair: F64) -> List<SustainedStretch> {
   claim if not result.is_empty() {
     any piece in pieces { not piece.slope.abs() <= cutoff }
   }
@@ -107,7 +107,7 @@ fn stretches_along(pieces: [Piece], length: F64, cutoff: F64) -> List<SustainedS
       end_distance: extent.end_distance,
       start: inside[0].start,
       end: inside[last - first].end,
-      totals: totals_of(inside.map(piece => Part.piece(piece))),
+      totals: totals_of(inside.map(piece => Part.piece(piece)), hair),
       steepest_window: steepest_of(steep) else panic("a stretch has a steep stop"),
     }
   })

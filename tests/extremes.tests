@@ -53,12 +53,22 @@ test "a wild path's stretches are in order and on the ground, for a window of an
   length = (1.0 + rng.float()).ldexp(rng.between(each(-1074, -60, -2), 2))
   found = path.sustained_steeper_than(0.3, length)
   steepest = path.steepest_window(length)
+  end = path.parts[path.parts.size - 1].end_distance()
+  hair = 1e-12 * max(end, max(corners[3].x.abs(), corners[3].y.abs()))
   expect (steepest is none) == (found.too_short.size == path.profile().size)
   expect found.stretches.is_empty() == ((steepest?.grade.abs() else 0.0) <= 0.3)
   for stretch in found.stretches {
     (from, to, window) = (stretch.start_distance, stretch.end_distance, stretch.steepest_window)
     expect reached <= from <= window.start_distance <= window.end_distance <= to
-    expect 0.3 < window.grade.abs() <= (stretch.totals.steepest else 0.0)
+
+    // A window may lie in a piece of the stretch that's too short to be its steepest.
+    is_in_sliver = path.pieces().any(piece => {
+      run = min(piece.end_distance, to) - max(piece.start_distance, from)
+      0.0 <= run * piece.slope.hypot(1.0) <= hair and window.grade.abs() <= piece.slope.abs()
+    })
+
+    expect 0.3 < window.grade.abs()
+    expect window.grade.abs() <= (stretch.totals.steepest else 0.0) or is_in_sliver
     expect 0.0 <= stretch.start.z <= 3.0 and 0.0 <= stretch.end.z <= 3.0
     expect path.gaps().all(gap => gap.end_distance <= from or to <= gap.start_distance)
     reached = to
