@@ -199,7 +199,7 @@ bench/main.stet measured these on one core, with 2 million triangles, in about 6
 
 On a path of a million pieces, the steepest window, the sustained stretches and the climb without the bumps each take about half a second or less, whatever the window or the threshold. A table of a million rows takes about 0.2 s, and a million single stations in no order about 1.2 s. The largest table takes about 1 s and 600 MB. test/trail.sh times them all.
 
-test/growth.sh checks that the time grows about in step with the size, for long corridors and for many holes or islands. These are known to take quadratic time:
+test/growth.sh checks that the time grows about in step with the size, for long corridors and for many holes or islands. A square plot over 180,000 triangles of islands takes about 1 s, or 2 s if roads divide the gap between them, and test/roads.sh checks that for several networks of roads. These are known to take quadratic time:
 - Thousands of long, thin triangles or edges that lie side by side at a slant to the axes. A path of 10,000 points over 20,000 such triangles took 8 s.
 - Thousands of rings that touch at one point. 4,000 holes around a hub took 9 s.
 - Asking again and again for the station at a distance that thousands of gaps in a row share, because each is too short to show in the distances. A table isn't slowed by them.

@@ -32,7 +32,7 @@ pub fn Bounds.meets(self, line: Segment) -> Bool {
 }
 
 // Whether the endless line through a segment touches the rectangle.
-pub fn Bounds.meets_line_through(self, line: Segment) -> Bool {
+fn Bounds.meets_line_through(self, line: Segment) -> Bool {
   heads_east = line.end.x > line.start.x
   heads_north = line.end.y > line.start.y
   (left_x, right_x) = if heads_north { (@west, @east) } else { (@east, @west) }

@@ -68,7 +68,8 @@ pub fn Segment.start_of_overlap(self, other: Segment) -> Point? {
   if is_before(a.start, b.start) { b.start } else { a.start }
 }
 
-fn Segment.eastward(self) -> Segment {
+// Turns a segment, if need be, so that it heads east, or else due north.
+pub fn Segment.eastward(self) -> Segment {
   if is_before(@start, @end) { self } else { @reversed() }
 }
 

@@ -3,6 +3,7 @@
 import ./bounds { Bounds }
 import ./plan { Segment }
 import ./spot { Spot, Stroke }
+import ./sweep { Reached, sweep }
 import ./tree { Tree }
 
 // One connected area. Its outline runs counterclockwise and its holes run clockwise. No ring visits
@@ -18,17 +19,32 @@ pub fn shapes_of(take strokes: List<Stroke>) -> List<Shape> {
   }
 
   var shapes = outlines.map(ring => Shape { outline: spots_of(ring), holes: [] })
-  if holes.is_empty() { return shapes }
+  for hole, owner in owners_of(holes, outlines) { shapes[owner].holes.push(spots_of(holes[hole])) }
+  shapes
+}
 
-  tree = Tree(outlines.map(ring => bounds_of(ring)))
-  indexed = outlines.map(ring => Outline(ring))
-  for hole in holes {
-    inner = bounds_of(hole)
-    candidates = tree.search(bounds => bounds.union(inner) == bounds)
-    shapes[owner_of(hole, candidates, indexed)].holes.push(spots_of(hole))
+// Returns the innermost outline around each hole.
+fn owners_of(holes: [List<Stroke>], outlines: [List<Stroke>]) -> List<Int> {
+  if holes.is_empty() or outlines.size == 1 { return List.filled(holes.size, 0) }
+
+  // Most outlines are usually far from any hole, and needn't be swept.
+  corners = Tree(holes.map(hole => Bounds.at(hole[0].from.at)))
+  var rings = holes.list(), owners = List<Int?>.filled(holes.size, none)
+  for number, outline in outlines {
+    area = bounds_of(outline)
+    if corners.has_any(bounds => bounds.overlaps(area), _ => true) {
+      rings.push(outline)
+      owners.push(number)
+    }
   }
 
-  shapes
+  // Just below a hole is the area that it's in. So the next ring down is that area's outline, or
+  // else another of its holes, which was reached earlier.
+  for Reached { ring, below } in sweep(rings) {
+    if ring < holes.size and below is some(neighbor) { owners[ring] = owners[neighbor] }
+  }
+
+  owners[..holes.size].map(owner => owner else panic("a hole has an outline around it"))
 }
 
 fn spots_of(ring: [Stroke]) -> List<Spot> { ring.map(stroke => stroke.from) }
@@ -105,40 +121,3 @@ fn is_counterclockwise(ring: [Stroke]) -> Bool {
 
 // Due west counts as south, so that half of all headings do.
 fn heads_south(line: Segment) -> Bool { (line.end.y, line.end.x) < (line.start.y, line.start.x) }
-
-// A ring, with an index of the segments that its strokes are on.
-type Outline { strokes: List<Stroke>, tree: Tree }
-
-fn Outline.new(take strokes: List<Stroke>) -> Outline {
-  tree = Tree(strokes.map(stroke => Bounds.around(stroke.line)))
-  Outline { strokes, tree }
-}
-
-// Returns the innermost outline around a hole. It's known to be one of the candidates.
-fn owner_of(hole: [Stroke], candidates: [Int], outlines: [Outline]) -> Int {
-  if candidates is [only] { return only }
-  var owner: Int? = none
-  for candidate in candidates {
-    outline = outlines[candidate]
-    if not outline.encloses(hole[0]) { continue }
-    if owner is some(held) and not outlines[held].encloses(outline.strokes[0]) { continue }
-    owner = candidate
-  }
-
-  owner else panic("a hole has an outline around it")
-}
-
-// Whether the ring winds around the area on the left of a stroke that doesn't cross it.
-fn Outline.encloses(self, probe: Stroke) -> Bool {
-  var winding = 0
-  for number in @tree.search(bounds => bounds.meets_line_through(probe.line)) {
-    stroke = @strokes[number]
-    starts_left = stroke.from.side_of(probe.line) > 0
-    ends_left = stroke.to.side_of(probe.line) > 0
-    if starts_left == ends_left { continue }
-    inward = if starts_left { 1 } else { -1 }
-    if probe.from.side_of(stroke.line) * inward >= 0 { winding += inward }
-  }
-
-  winding != 0
-}

@@ -47,13 +47,14 @@ test "a hole doesn't belong to an outline that only reaches around it" (seed: In
     == ["00 90 91 11 19 09", "22 82 88 28 - 33 34 43"]
 }
 
-test "the innermost outline is chosen even if it's found first" {
+test "the innermost outline is chosen even if it's given first" {
   rings = [(0.0, 12.0), (1.0, 9.0), (2.0, 5.0)].map(((low, high)) => {
     corners = [Point { x: low, y: low }, Point { x: high, y: low }, Point { x: low, y: high }]
     List.filled_by(3, i => stroke(corners[i], corners[(i + 1) % 3]))
   })
 
-  expect owner_of(rings[2], each([0, 1], [1, 0]), rings.map(ring => Outline(ring))) == 1
+  expect owners_of([rings[2]], [rings[0], rings[1]]) == [1]
+  expect owners_of([rings[2]], [rings[1], rings[0]]) == [0]
 }
 
 const side = 9
@@ -108,14 +109,27 @@ test "the shapes around some cells cover each of them once, and no others" (seed
   }
 }
 
-test "a ring encloses a stroke just if it goes around the cell on the stroke's left" (seed: Int) {
+fn cell_on_left(stroke: Stroke) -> Point {
+  Segment { start, end } = stroke.line
+  Point {
+    x: (start.x + end.x + start.y - end.y) / 2.0,
+    y: (start.y + end.y + end.x - start.x) / 2.0,
+  }
+}
+
+fn cells_in(ring: [Stroke]) -> List<Point> {
+  List
+    .filled_by(side * side, n => middle_of(n / side, n % side))
+    .filter(cell => is_in(spots_of(ring), cell))
+}
+
+test "a hole's owner is the smallest outline around the cell beside it" (seed: Int) {
   rings = trace_rings(strokes_around(any_cells(seed)))
-  for probe in rings.flatten() {
-    Segment { start, end } = probe.line
-    x = (start.x + end.x + start.y - end.y) / 2.0
-    y = (start.y + end.y + end.x - start.x) / 2.0
-    for ring in rings {
-      expect Outline(ring).encloses(probe) == is_in(spots_of(ring), Point { x, y })
-    }
+  outlines = rings.filter(ring => is_counterclockwise(ring))
+  holes = rings.filter(ring => not is_counterclockwise(ring))
+  insides = outlines.map(ring => cells_in(ring))
+  for hole, owner in owners_of(holes, outlines) {
+    around = insides.filter(cells => cells.has(cell_on_left(holes[hole][0])))
+    expect around.min_by(cells => cells.size) == insides[owner]
   }
 }

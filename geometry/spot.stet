@@ -17,6 +17,11 @@ pub data Fraction { x: Exact, y: Exact, weight: Exact }
 // The part of a segment between two spots, in the segment's direction.
 pub data Stroke { line: Segment, from: Spot, to: Spot }
 
+pub fn Stroke.eastward(self) -> Stroke {
+  line = @line.eastward()
+  if line == @line { self } else { Stroke { line, from: @to, to: @from } }
+}
+
 pub fn Spot.of(point: Point) -> Spot { Spot { at: point, lines: none } }
 
 // Returns where two segments' lines cross. They mustn't be parallel.
@@ -81,6 +86,20 @@ pub fn Spot.order(self, other: Spot) -> Int {
   if by_x != 0 { by_x } else { by_y }
 }
 
+// Orders two spots by their true x, and then by their true y. `order` is quicker, but may go by y
+// where the x's only round to the same.
+pub fn Spot.order_eastward(self, other: Spot) -> Int {
+  if @at.x != other.at.x or (@has_exact_x() and other.has_exact_x()) { return @order(other) }
+  if @has_lines_of(other) { return 0 }
+  (by_x, by_y) = @exact_difference(other)
+  if by_x != 0 { by_x } else { by_y }
+}
+
+fn Spot.has_exact_x(self) -> Bool {
+  (a, b) = @lines else return true
+  a.start.x == a.end.x or b.start.x == b.end.x
+}
+
 // Compares the x and the y of two spots. Rounding to nearest never swaps two numbers, so any
 // difference between the rounded positions is a true one, and saves the exact work.
 fn Spot.difference(self, other: Spot) -> (Int, Int) {
@@ -88,6 +107,10 @@ fn Spot.difference(self, other: Spot) -> (Int, Int) {
     return (compare(@at.x, other.at.x), compare(@at.y, other.at.y))
   }
 
+  @exact_difference(other)
+}
+
+fn Spot.exact_difference(self, other: Spot) -> (Int, Int) {
   a = @fraction()
   b = other.fraction()
   sign = a.weight.sign() * b.weight.sign()

@@ -30,6 +30,20 @@ test "spots that round to the same floats are still told apart" {
   expect third.side_of(segment(third.at.x, 0.0, third.at.x, 1.0)) == -1
 }
 
+test "going east, a spot's true x comes before its y" {
+  third = Spot.crossing(axis, through_third)
+  above = Spot.of(Point { x: third.at.x, y: 1.0 })
+  expect above.order_eastward(third) == -1 and third.order_eastward(above) == 1
+  expect third.order_eastward(Spot.crossing(through_third, segment(-1.0, 4.0, 1.0, -2.0))) == 0
+
+  // This crossing is at x = 1/3 too, and the next is at the F64 that's nearest to that.
+  expect third.order_eastward(
+    Spot.crossing(segment(0.0, 1.0, 1.0, 1.0), segment(0.0, 0.0, 1.0, 3.0))
+  ) == -1
+  due_south = Spot.crossing(axis, segment(third.at.x, -1.0, third.at.x, 1.0))
+  expect due_south.order_eastward(above) == -1 and due_south.order_eastward(third) == -1
+}
+
 test "a crossing is on the correct side of any line" {
   // This is at (1/3, 0).
   third = Spot.crossing(each(axis, axis.reversed()), through_third)
