@@ -1,8 +1,7 @@
 # Notes
 
 ## Open questions
-- The ticket for stations doesn't mention gaps. Following rules 4 and 9, a station in a gap has its position and no height, and a row has no grade if there's a gap anywhere since the row before, even when both have heights. Is that what a crew needs?
-- Where a path only touches ground at a point, as when it starts on the rim and heads outward, it has no piece. So a station there has no height, though `height_at` gives one. Should a draped path remember such points?
+None.
 
 ## Rules that must always hold
 1. Seen from above, my pieces and gaps make up exactly the line or polygon that I drew, with nothing lost, added or doubled.
@@ -43,7 +42,7 @@
 - A run is too short to judge if its end's distance less its start's, as reported, is under the window's length.
 - A summit counts toward the climb if, each way within its run, the ground drops more than the threshold below it before rising above it, and a hollow likewise. A run's start and end always count. A threshold of 0 gives the totals' climb and descent to the last bit.
 - A window's length has to be finite and over 0. A limit, an allowance or a threshold has to be 0 or more, and may be infinite. If several are wrong, the first argument's fault is the one reported.
-- A station has a height just if a piece reaches its distance, as reported, so the two ends of a gap have the ground's. A station in a gap is still given, and still has its row.
+- A station has a height just if a piece reaches its distance, as reported, so the two ends of a gap have the ground's. A station in a gap is still given, and still has its row. Where a path only touches ground at a point, a station has no height, though `height_at` gives one.
 - If several pieces reach a station's distance, as on the two sides of a crack too thin to show in the distances, it's at the first place on them. But a path that ends on ground has its last station at its very end.
 - A row's grade is its height less the row before's, over the difference in their distances. Rounding never takes it outside the slopes of the pieces between them, so within one piece it's that piece's `slope`. It has none if there's a gap between the two, however thin.
 - A table always has a row at 0 and one at the end, even if the whole path is shorter than a hair.
