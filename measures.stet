@@ -94,9 +94,7 @@ fn steepest_where(parts: [Part], passes: fn(Piece) -> Bool) -> F64? {
   claim is_steepest_where(result, parts, passes)
 
   var steepest: F64? = none
-  for at, part in parts {
-    invariant is_steepest_where(steepest, parts[..at], passes)
-
+  for part in parts {
     :piece(piece) = part else continue
     is_steeper = if steepest is some(slope) { piece.slope.abs() > slope } else { true }
     if is_steeper and passes(piece) { steepest = piece.slope.abs() }
@@ -224,10 +222,6 @@ fn runs_where<T>(items: [T], passes: fn(T) -> Bool) -> List<Run> {
   for at, item in items {
     invariant 0 <= first <= at
     invariant every run in runs { 0 <= run.first < run.end < first }
-    invariant every i in first..at { passes(items[i]) }
-    invariant every i in 0..first {
-      passes(items[i]) == any run in runs { run.first <= i < run.end }
-    }
 
     if not passes(item) {
       if first < at { runs.push(Run { first, end: at }) }

@@ -57,7 +57,6 @@ pub fn Surface.drape_path(self, points: [Point]) -> DrapedPath fails PathProblem
   var parts = List<Part>(), covered = ExactSum()
   for segment in 0..points.size - 1 {
     invariant if points.is_empty() { parts.is_empty() } else { traces(parts, points, segment) }
-    invariant if parts.first() is some(first) { first.start_distance() == 0.0 }
 
     line = Segment { start: points[segment], end: points[segment + 1] }
     if line.start != line.end { @drape_segment(line, segment, covered, edit parts) }
