@@ -29,7 +29,7 @@ None.
 - A slope that equals the limit isn't steep. The comparison uses the reported `slope`, which is the nearest F64 to the true one, so a rise of 6 in 100 equals a limit of 0.06.
 - A stretch's length over the ground is its totals' `surface_length`, so pieces that are each under a hair long may make one together. A sliver of gap or of gentle ground still ends a stretch.
 - A steep climb and the steep descent after it are one stretch.
-- A triangle's corner may lie on another's edge if it's exactly on it from above, and has the nearest F64 to that edge's height. A corner a hair inside is an overlap, and one a hair outside leaves a crack. Along such an edge, the two sides' heights may differ by that rounding, and pieces that meet share the first one's vertex. `height_at` uses the triangle that was given first.
+- A triangle's corner may lie on another's edge if it's exactly on it from above, and has the nearest F64 to that edge's height. A corner that's inside, however slightly, is an overlap, and one that's outside leaves a crack. Along such an edge, the two sides' heights may differ by that rounding, and pieces that meet share the first one's vertex. `height_at` uses the triangle that was given first.
 - A polygon's rings may touch at points. A spike, a side that doubles back over itself, a ring with no area, and a hole that's even partly outside the outline or inside another hole are refused.
 - A ring may pass through one of its own corners again, as long as it goes around each area at most once, and always the same way. So a bow tie is refused, whatever other rings are there.
 - A patch or a gap may have an extra vertex on a straight side, where something touches it.

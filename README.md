@@ -93,7 +93,7 @@ fn main() {
 
 A window is steep if it rises or falls by more than the limit times its length, plus the allowance. Steep windows that overlap or touch make one stretch. A bad number fails with `BadWindow`, `BadLimit`, `BadAllowance` or `BadThreshold`.
 
-**Decimal heights can put a ramp that was built to the limit a hair over it.** As F64s, 100.1 and 100.7 are slightly more than 0.6 apart, so 12 m between them is over 5%. A small allowance, such as 0.001, cures that.
+**Decimal heights can put a ramp that was built to the limit just over it.** As F64s, 100.1 and 100.7 are slightly more than 0.6 apart, so 12 m between them is over 5%. A small allowance, such as 0.001, cures that.
 
 ## Stations for staking out
 A station is a place on the path, at a distance that's measured on the flat map. The spacing runs on around corners and across gaps. To stake out one stretch, ask the whole path for the stations from the stretch's `start_distance` to its `end_distance`.
@@ -140,9 +140,9 @@ steepest from (20, 5)
 A multiple that's short of the end by a hair or less is left out, so that the end is listed once. The row at 0 always stays. The end is at the last part's `end_distance`. A distance that's past it by a hair or less gives the end's station, as the table's last row has it, so you can pass the totals' plan length plus gap length. One that's further, negative or NaN fails with `BadDistance`. A spacing that isn't finite and over 0, or would make over ten million rows, fails with `BadSpacing`. Each holds the number that was refused.
 
 ## Exactness
-There's no tolerance to set. Which triangle a stretch is on is decided exactly, for the F64s that you pass, and each coordinate and slope that comes out is the nearest F64 to the true one. So:
-- A rounded vertex may be a hair off its edge, so where the ground ends, `height_at` may find none under it.
-- A line that misses a corner by a hair has a tiny piece there, whose ends may round to the same point. Use a piece's `slope`, and don't divide its rise by its length. Likewise, a sliver of a patch or a gap may round to no area, and `drape_polygon` may refuse such a gap if you pass it back. A large gap with a hair-thin tail may also be refused.
+There's no tolerance to set, and the hair never moves a piece or a patch. Which triangle a stretch is on is decided exactly, for the F64s that you pass, and each coordinate and slope that comes out is the nearest F64 to the true one. So:
+- A rounded vertex may be just off its edge, so where the ground ends, `height_at` may find none under it.
+- A line that just misses a corner has a tiny piece there, whose ends may round to the same point. Use a piece's `slope`, and don't divide its rise by its length. Likewise, a sliver of a patch or a gap may round to no area, and `drape_polygon` may refuse such a gap if you pass it back. A large gap with a very thin tail may also be refused.
 - Areas are those of the rounded vertices, to nine digits however thin the shape is, and are never negative.
 - A crack in the surface is a gap, however thin it is.
 

@@ -98,7 +98,7 @@ BadSpacing is Shown {
 }
 
 // Returns a row for the station at 0, at each whole multiple of the spacing, and at the path's end.
-// Any other multiple than 0 is left out if it's short of the end by a hair or less.
+// A multiple other than 0 is left out if it's short of the end by a hair or less.
 pub fn DrapedPath.stations_every(self, spacing: F64) -> List<StationRow> fails BadSpacing {
   claim succeeds == is_good_spacing(spacing, @length(), hair_of(@parts))
   claim if succeeds { result.size <= 10_000_000 }
