@@ -181,7 +181,7 @@ Besides examples, the tests compare the package with independent models, on rand
 - Totals, stretches and profiles are worked out again from a path's parts.
 - Windows and sustained stretches match a whole-number model on strips of ground, and are checked against sampled windows elsewhere. Climb without the bumps matches a model that looks both ways from every vertex of a strip.
 - On decimal grids, at 0 and at survey coordinates, lengths and a table's rows match the route that was drawn. test/lengths.sh checks the lengths for a million points, and for a million parts that just miss corners.
-- A trail on a 0.3 m grid is as steep as the same one in whole numbers.
+- A trail on a 0.3 m grid is as steep as the same one in whole numbers, unless rounding takes it off the ground.
 - Stations match a model that paces out the route as it was drawn, and takes heights from the triangles' corners.
 
 These use coordinates on or near a small lattice, some at very large and small scales. Slopes aside, coordinates of wildly mixed sizes only get looser checks, such as that the parts add up, and so do large surfaces.

@@ -1,7 +1,7 @@
 // Fails if rounding builds up along a path of very many parts, so that a length is off by over a
 // hair, or a table lists its end twice.
 
-import drape { Point, Point3, Surface, point, point3 }
+import drape { DrapedPath, Point, Point3, Surface, point, point3 }
 import math { exact_sum }
 
 // Every three vertices are a triangle.
@@ -9,12 +9,11 @@ fn surface_of(vertices: [Point3]) -> Surface {
   Surface(vertices, List.filled_by(vertices.size / 3, n => [3 * n, 3 * n + 1, 3 * n + 2]))
 }
 
-fn is_measured_well(name: Str, ground: Surface, route: [Point]) -> Bool {
+fn is_measured_well(name: Str, route: [Point], path: DrapedPath) -> Bool {
   length = exact_sum(List.filled_by(route.size - 1, i => route[i].distance_to(route[i + 1])))
   last = route[route.size - 1]
   hair = 1e-12 * max(length, max(last.x.abs(), last.y.abs()))
 
-  path = ground.drape_path(route)
   totals = path.totals()
   end = path.parts[path.parts.size - 1].end_distance()
   misses = [end, totals.plan_length + totals.gap_length].map(found => (found - length).abs() / hair)
@@ -61,11 +60,16 @@ fn band(cells: Int, has_verges: Bool) -> Surface {
   surface_of(vertices)
 }
 
-fn lists_end_once(segments: Int) -> Bool {
-  rows = ramp().drape_path(straight(segments)).stations_every(20.0)
+fn is_staked_well(segments: Int) -> Bool {
+  route = straight(segments)
+  path = ramp().drape_path(route)
+  rows = path.stations_every(20.0)
   end = rows[rows.size - 1].station
   Console.print("10 km in {segments} segments: {rows.size} rows, ending with {end}")
-  rows.size == 501 and end.position == point(6000.0, 8000.0) and end.height == 60.0
+  is_measured_well("straight", route, path)
+    and rows.size == 501
+    and end.position == point(6000.0, 8000.0)
+    and end.height == 60.0
 }
 
 fn main() -> u8 {
@@ -73,13 +77,11 @@ fn main() -> u8 {
     List.filled_by(1_000_001, i => point(-F64(i / 2 * 6) / 1e3, F64((i + 1) / 2 * 7) / 1e3))
   laps = List.filled_by(151, i => corner(i % 2 * 1999, i % 2 * 1999))
   verdicts = [
-    is_measured_well("straight", ramp(), straight(100_000)),
-    is_measured_well("straight", ramp(), straight(1_000_000)),
-    is_measured_well("a staircase off the ground", ramp(), staircase),
-    is_measured_well("laps past corners", band(1999, has_verges: true), laps),
-    is_measured_well("laps past corners, with gaps", band(1999, has_verges: false), laps),
-    lists_end_once(100_000),
-    lists_end_once(1_000_000),
+    is_staked_well(100_000),
+    is_staked_well(1_000_000),
+    is_measured_well("a staircase off the ground", staircase, ramp().drape_path(staircase)),
+    is_measured_well("laps past corners", laps, band(1999, has_verges: true).drape_path(laps)),
+    is_measured_well("laps past gaps", laps, band(1999, has_verges: false).drape_path(laps)),
   ]
 
   if verdicts.has(false) { 1 } else { 0 }
