@@ -57,6 +57,11 @@ test "level ground or a gap ends a stretch" {
   expect steep(broken_pyramid().drape_path(points("6,0 6,8")), 0.0) == [(0.0, 2.0), (6.0, 8.0)]
 }
 
+test "even a sliver of level ground or of gap ends a stretch" {
+  path = along(each("-10,0 0,5 1e-20,5 10,10", "-10,0 0,5 | 1e-20,5 10,10"))
+  expect steep(path, 0.1) == [(0.0, 10.0), (10.0, 20.0)]
+}
+
 test "a ramp that's built exactly to the limit is never over it" {
   ramp = surface_of(["0,0,0 100,0,10 0,100,0"])
   for tenths in 1..100 {

@@ -30,6 +30,13 @@ test "an edge that's divided on just one side also appears once" {
   expect draped(surface, "0,0 4,0") == ["0: 0,0,0 2,0,1", "1: 2,0,1 4,0,2"]
 }
 
+test "on a divided edge, each segment keeps the triangle that it reached first" {
+  surface = surface_of(["2,0,1 4,0,2 0,-2,0", "0,0,0 4,0,2 0,4,0", "0,0,0 2,0,1 0,-2,0"])
+  expect draped(surface, "0,0 4,0") == ["1: 0,0,0 4,0,2"]
+  expect draped(surface, "0,0 3,0 4,0") == ["1: 0,0,0 3,0,1.5", "0: 3,0,1.5 4,0,2"]
+  expect draped(surface, "4,0 0,0") == ["0: 4,0,2 2,0,1", "1: 2,0,1 0,0,0"]
+}
+
 test "a shared edge goes to the first triangle, even if the index finds the other one first" {
   // The strip is given from east to west, and has too many triangles for one leaf of the index.
   vertices = List.filled_by(10, n => point3(F64(n / 2), F64(n % 2), 0.0))

@@ -91,3 +91,17 @@ test "there's no gap along an edge that's divided on just one side" {
   surface = surface_of(["0,0,0 2,0,1 2,-2,0", "0,0,0 4,0,2 2,4,0", "2,0,1 4,0,2 2,-2,0"])
   expect gaps(surface, ["1,0 2,-1 3,0 2,1"]).is_empty()
 }
+
+// The first triangle is so thin that the hole's edge crosses its two long sides at spots whose x's
+// round to the same. The sweep has to take them in their true order.
+test "an island is a hole in the right gap, though other crossings differ by less than a rounding" {
+  surface = surface_of(["1.0000000000000002,4,0 1,9,0 1,11,0", "7,5,0 4,5,0 8,1,0"])
+  field = draped(surface, ["0,0 10,0 10,10 0,10", "1,10 6,0 1,8"])
+  expect field.patches.map(patch => patch.triangle) == [0, 0, 1]
+  expect field.areas().plan_area.is_near(6.0, 1e-13)
+
+  [west, east] = field.gaps.sorted_by(gap => gap.area()) else panic("it has two")
+  expect west.area().is_near(30.0, 1e-13) and west.holes.is_empty()
+  expect east.area().is_near(59.0, 1e-13)
+  expect east.holes.map(hole => shown(hole.map(p => "{p.x},{p.y}"))) == ["4,5 7,5 8,1"]
+}

@@ -98,6 +98,16 @@ test "a step is in its stretch's climb, though it's too thin to show in the dist
   expect path.sustained_steeper_than(0.1, 10.0).stretches[0].totals.climb == 5.0
 }
 
+test "a sustained stretch is reported even if it's under a hair long" {
+  path = along("-10,0 0,0 1e-12,1e-12 10,1e-12")
+  expect path.totals().steepest == 0.0 and path.steeper_than(0.5).is_empty()
+
+  [stretch] = path.sustained_steeper_than(0.5, window: 1e-13).stretches else panic("it has one")
+  expect (stretch.end_distance - stretch.start_distance).is_near(1.1e-12, 1e-14)
+  expect stretch.totals.plan_length.is_near(1.1e-12, 1e-14)
+  expect stretch.steepest_window.grade == 1.0 and stretch.totals.steepest == 1.0
+}
+
 test "a path with no ground has no stretch, and nothing too short" {
   path = pyramid().drape_path(points("10,0 13,4"))
   expect path.sustained_steeper_than(0.0, 1.0) == Sustained { stretches: [], too_short: [] }
@@ -115,4 +125,10 @@ test "a refusal says which number was wrong, with or without ground" {
   }
 
   expect "{BadAllowance {}}" == "an allowance on height has to be 0 or more"
+}
+
+test "if several numbers are wrong, the first is the one that's refused" {
+  path = along("0,0 20,0 40,5 60,5")
+  expect path.sustained_steeper_than(-1.0, 0.0, -1.0) fails BadLimit {}
+  expect path.sustained_steeper_than(0.1, 0.0, -1.0) fails BadWindow {}
 }

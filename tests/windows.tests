@@ -72,6 +72,12 @@ test "a later window wins if it's steeper by more than rounding" {
   expect along("0,0 8,1 | 16,0 24,1.0000000000000002").steepest_window(4.0)?.start_distance == 16.0
 }
 
+test "grades that are over 1e-9 apart don't tie, however large the coordinates are" {
+  path = along("4e6,0 4000002,0 4000002.5,1 4000005,1 4000005.5,2.000000003 4000008,2.000000003")
+  (start, end, grade) = steepest(path, 1.0) else panic("a window fits")
+  expect (start, end) == (4.5, 5.5) and grade.is_near(1.000000003, 1e-15)
+}
+
 test "a length that isn't finite and over 0 is refused, with or without ground" {
   path = pyramid().drape_path(points(each("0,4 8,4", "10,0 13,4")))
   expect path.steepest_window(each(0.0, -1.0, F64.infinity(), F64.nan())) fails BadWindow {}
