@@ -27,7 +27,7 @@ import ./geometry/peak { Peak }
 import ./geometry/plan { Segment, change }
 import ./geometry/region { Region, Tangled }
 import ./geometry/rings { shapes_of }
-import ./geometry/spot { Spot, Stations, Stroke }
+import ./geometry/spot { Marks, Spot, Stroke }
 import ./geometry/tree { Tree }
 import ./geometry/walk { Leg, Span, walk }
 

@@ -1,5 +1,5 @@
 // The words that `drape_path`'s claims use. They take the geometry as given: which triangles a
-// segment touches, the order of its stations, and a face's heights and slopes. That's only tested.
+// segment touches, the order of its marks, and a face's heights and slopes. That's only tested.
 
 part of drape
 
@@ -56,35 +56,35 @@ spec fn follows_piece(parts: [Part], number: Int) -> Bool {
   parts.get(number - 1) is some(:piece(_))
 }
 
-// Whether a part is a leg between two of its segment's stations, and is true to the ground there.
+// Whether a part is a leg between two of its segment's marks, and is true to the ground there.
 spec fn Surface.carries(self, part: Part, line: Segment, shares_start: Bool) -> Bool {
   opaque
-  if not (stations_of(line, @footings(line)) returns _) { return false }
+  if not (marks_of(line, @footings(line)) returns _) { return false }
   footings = @footings(line)
-  stations = stations_of(line, footings)
-  if not (legs_over(stations, footings) returns _) { return false }
-  any leg in legs_over(stations, footings) {
-    is_grounded(leg, stations, footings)
-      and part.is_made_from(leg, stations.spots, @faces, line, shares_start)
+  marks = marks_of(line, footings)
+  if not (legs_over(marks, footings) returns _) { return false }
+  any leg in legs_over(marks, footings) {
+    is_grounded(leg, marks, footings)
+      and part.is_made_from(leg, marks.spots, @faces, line, shares_start)
   }
 }
 
 // A leg goes forward, and lies wholly on the triangle that it names, or else on none at all.
-spec fn is_grounded(leg: Leg, stations: Stations, footings: [Footing]) -> Bool {
+spec fn is_grounded(leg: Leg, marks: Marks, footings: [Footing]) -> Bool {
   opaque
-  if not 0 <= leg.from < leg.to <= stations.last() { return false }
+  if not 0 <= leg.from < leg.to <= marks.last() { return false }
   if leg.triangle is none {
     return every footing in footings {
-      footing.span(stations) returns _
-        and min(footing.span(stations).to, leg.to) <= max(footing.span(stations).from, leg.from)
+      footing.span(marks) returns _
+        and min(footing.span(marks).to, leg.to) <= max(footing.span(marks).from, leg.from)
     }
   }
 
   any footing in footings {
-    footing.span(stations) returns _
+    footing.span(marks) returns _
       and footing.triangle == leg.triangle
-      and footing.span(stations).from <= leg.from
-      and leg.to <= footing.span(stations).to
+      and footing.span(marks).from <= leg.from
+      and leg.to <= footing.span(marks).to
   }
 }
 
@@ -128,11 +128,11 @@ spec fn hair_of(parts: [Part]) -> F64 {
 // Tells the prover which leg `carries` should pick.
 proof fn leg_is_carried(surface: Surface, part: Part, line: Segment, leg: Int, shares_start: Bool) {
   spec footings = surface.footings(line)
-  spec stations = stations_of(line, footings)
-  spec legs = legs_over(stations, footings)
+  spec marks = marks_of(line, footings)
+  spec legs = legs_over(marks, footings)
 
-  require legs_over(stations, footings) returns _, 0 <= leg < legs.size
-  require part.is_made_from(legs[leg], stations.spots, surface.faces, line, shares_start)
+  require legs_over(marks, footings) returns _, 0 <= leg < legs.size
+  require part.is_made_from(legs[leg], marks.spots, surface.faces, line, shares_start)
 
   claim surface.carries(part, line, shares_start)
 }

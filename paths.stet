@@ -89,26 +89,26 @@ fn Surface.drape_segment(
   claim every i in first + 1..parts.size { identical(parts[i - 1].end(), parts[i].start()) }
 
   footings = @footings(line)
-  stations = stations_of(line, footings)
-  legs = legs_over(stations, footings)
+  marks = marks_of(line, footings)
+  legs = legs_over(marks, footings)
   for done, leg in legs {
     invariant parts.size == first + done and identical(parts[..first], old parts)
     invariant if first == 0 and done > 0 { parts[0].start_distance() == 0.0 }
     invariant if done > 0 {
       parts[first].start() == line.start
-        and identical(parts[parts.size - 1].end(), stations.spots[legs[done - 1].to].at)
+        and identical(parts[parts.size - 1].end(), marks.spots[legs[done - 1].to].at)
     }
 
     invariant every i in first..parts.size { parts[i].segment() == segment }
     invariant every i in first..parts.size {
-      parts[i].is_made_from(legs[i - first], stations.spots, @faces, line, follows_piece(parts, i))
+      parts[i].is_made_from(legs[i - first], marks.spots, @faces, line, follows_piece(parts, i))
     }
 
     invariant every i in max(first, 1)..parts.size { are_joined(parts[i - 1], parts[i]) }
     invariant every i in first + 1..parts.size { identical(parts[i - 1].end(), parts[i].start()) }
 
-    from = stations.spots[leg.from]
-    to = stations.spots[leg.to]
+    from = marks.spots[leg.from]
+    to = marks.spots[leg.to]
     start_distance = parts.last()?.end_distance() else 0.0
     end_distance = rounded_sum(covered, line.start.distance_to(to.at))
     triangle = leg.triangle else {
@@ -135,27 +135,27 @@ fn rounded_sum(sum: ExactSum, more: F64) -> F64 {
   total.value()
 }
 
-fn stations_of(line: Segment, footings: [Footing]) -> Stations {
+fn marks_of(line: Segment, footings: [Footing]) -> Marks {
   var spots = List<Spot>()
   for footing in footings { spots.extend([footing.contact.from, footing.contact.to]) }
-  Stations(line, spots)
+  Marks(line, spots)
 }
 
-fn Footing.span(self, stations: Stations) -> Span {
-  from = stations.number_of(@contact.from)
-  Span { from, to: stations.number_of(@contact.to), triangle: @triangle }
+fn Footing.span(self, marks: Marks) -> Span {
+  from = marks.number_of(@contact.from)
+  Span { from, to: marks.number_of(@contact.to), triangle: @triangle }
 }
 
 // The sort is stable, so a shared edge goes to the triangle that was given first.
-fn legs_over(stations: Stations, footings: [Footing]) -> List<Leg> {
-  claim result.size > 0 and result[0].from == 0 and result[result.size - 1].to == stations.last()
+fn legs_over(marks: Marks, footings: [Footing]) -> List<Leg> {
+  claim result.size > 0 and result[0].from == 0 and result[result.size - 1].to == marks.last()
   claim every i in 1..result.size { result[i - 1].to == result[i].from }
-  claim every leg in result { is_grounded(leg, stations, footings) }
+  claim every leg in result { is_grounded(leg, marks, footings) }
 
-  var spans = footings.map(footing => footing.span(stations))
+  var spans = footings.map(footing => footing.span(marks))
   spans.retain(span => span.from < span.to)
   spans.sort_by(span => span.from)
-  walk(spans, stations.last())
+  walk(spans, marks.last())
 }
 
 pub fn Part.start_distance(self) -> F64 {

@@ -35,7 +35,7 @@ SurfaceProblem is Shown {
 }
 
 // Each triangle is three positions in `vertices`, in either order of turning. A vertex that no
-// triangle uses is ignored, so it may hold a NaN or another mark for missing data. Triangles that
+// triangle uses is ignored, so it may hold a NaN or another sign of missing data. Triangles that
 // touch needn't share their vertices, but have to agree on the height there.
 pub fn Surface.new(vertices: [Point3], triangles: [[Int; 3]]) -> Surface fails SurfaceProblem {
   // A piece or a patch names a face, so each face has to be the caller's triangle of that number.
@@ -225,11 +225,11 @@ fn Surface.rim_along(self, edge: OpenEdge) -> List<Segment> {
 // Returns the parts of a segment that have no ground on their left, cut wherever ground touches
 // them.
 fn bare_strokes(line: Segment, footings: [Footing]) -> List<Stroke> {
-  stations = stations_of(line, footings)
+  marks = marks_of(line, footings)
   var strokes = List<Stroke>()
-  for leg in legs_over(stations, footings.filter(footing => footing.contact.has_face_on_left)) {
+  for leg in legs_over(marks, footings.filter(footing => footing.contact.has_face_on_left)) {
     if leg.triangle is not none { continue }
-    for number in leg.from..leg.to { strokes.push(stations.stroke(number)) }
+    for number in leg.from..leg.to { strokes.push(marks.stroke(number)) }
   }
 
   strokes

@@ -4,7 +4,7 @@ import ./area { twice_area }
 import ./bounds { Bounds }
 import ./circuit { Circuit }
 import ./plan { Point, Segment }
-import ./spot { Spot, Stations, Stroke }
+import ./spot { Marks, Spot, Stroke }
 import ./tree { Place, Tree }
 
 // Each edge has the inside on its left and the outside on its right.
@@ -131,17 +131,17 @@ pub fn Region.flanks(self, line: Segment) -> List<Flanks> {
     }
   }
 
-  stations = Stations(line, meetings.map(meeting => meeting.spot))
-  var changes = List.filled(stations.last(), (0, 0)), flanks = List<Flanks>()
+  marks = Marks(line, meetings.map(meeting => meeting.spot))
+  var changes = List.filled(marks.last(), (0, 0)), flanks = List<Flanks>()
   for meeting in meetings {
-    edit change = changes[stations.number_of(meeting.spot)]
+    edit change = changes[marks.number_of(meeting.spot)]
     change = (change.0 + meeting.left, change.1 + meeting.right)
   }
 
   for number, (left_change, right_change) in changes {
     left += left_change
     right += right_change
-    flanks.push(Flanks { stroke: stations.stroke(number), left, right })
+    flanks.push(Flanks { stroke: marks.stroke(number), left, right })
   }
 
   flanks

@@ -127,12 +127,12 @@ fn Spot.has_lines_of(self, other: Spot) -> Bool {
 
 fn has_same_ends(a: Segment, b: Segment) -> Bool { a == b or a == b.reversed() }
 
-// The distinct spots at which something happens along a segment, in order from its start to its
-// end. Numbering them lets the rest of the work be done on whole numbers.
-pub type Stations { line: Segment, pub readonly spots: List<Spot> }
+// A segment's marks are the distinct spots at which something happens along it, in order from its
+// start to its end. Numbering them lets the rest of the work be done on whole numbers.
+pub type Marks { line: Segment, pub readonly spots: List<Spot> }
 
 // The segment's ends have to differ, and the spots have to lie on it.
-pub fn Stations.new(line: Segment, take spots: List<Spot>) -> Stations {
+pub fn Marks.new(line: Segment, take spots: List<Spot>) -> Marks {
   claim result.spots.size >= 2
   claim identical(result.spots[0].at, line.start)
   claim identical(result.spots[result.last()].at, line.end)
@@ -149,16 +149,16 @@ pub fn Stations.new(line: Segment, take spots: List<Spot>) -> Stations {
   }
 
   distinct.push(end)
-  Stations { line, spots: distinct }
+  Marks { line, spots: distinct }
 }
 
-pub fn Stations.last(self) -> Int { @spots.size - 1 }
+pub fn Marks.last(self) -> Int { @spots.size - 1 }
 
-pub fn Stations.number_of(self, spot: Spot) -> Int {
-  @spots.partition_point(station => station.order_along(spot, @line) < 0)
+pub fn Marks.number_of(self, spot: Spot) -> Int {
+  @spots.partition_point(mark => mark.order_along(spot, @line) < 0)
 }
 
-// Returns the stroke from a station to the next one.
-pub fn Stations.stroke(self, number: Int) -> Stroke {
+// Returns the stroke from a mark to the next one.
+pub fn Marks.stroke(self, number: Int) -> Stroke {
   Stroke { line: @line, from: @spots[number], to: @spots[number + 1] }
 }

@@ -52,10 +52,10 @@ test "a crossing is on the correct side of any line" {
   expect third.side_of(segment(F64(ax), F64(ay), F64(bx), F64(by_))) == expected
 }
 
-test "stations run from start to end, with no repeats" {
+test "marks run from start to end, with no repeats" {
   third = Spot.crossing(axis, through_third)
   half = Spot.of(Point { x: 0.5, y: 0.0 })
-  stations = Stations(axis.reversed(), [third, half, Spot.of(axis.end), third, Spot.of(third.at)])
-  expect stations.spots.map(spot => spot.at.x) == [1.0, 0.5, 1.0 / 3.0, 1.0 / 3.0, 0.0]
-  expect stations.number_of(third) == 2 and stations.number_of(Spot.of(third.at)) == 3
+  marks = Marks(axis.reversed(), [third, half, Spot.of(axis.end), third, Spot.of(third.at)])
+  expect marks.spots.map(spot => spot.at.x) == [1.0, 0.5, 1.0 / 3.0, 1.0 / 3.0, 0.0]
+  expect marks.number_of(third) == 2 and marks.number_of(Spot.of(third.at)) == 3
 }

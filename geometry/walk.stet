@@ -1,13 +1,13 @@
-// Walks a segment from triangle to triangle. Positions along it are the numbers of its stations,
+// Walks a segment from triangle to triangle. Positions along it are the numbers of its marks,
 // so nothing here can be upset by rounding.
 
-// A triangle is under the segment from one station to another.
+// A triangle is under the segment from one mark to another.
 pub data Span { from: Int, to: Int, triangle: Int }
 
 // One step of the walk, which is on a triangle or across a gap.
 pub data Leg { from: Int, to: Int, triangle: Int? }
 
-// Goes from station 0 to the last one. Where several triangles are under the segment, as on a
+// Goes from mark 0 to the last one. Where several triangles are under the segment, as on a
 // shared edge, it stays on the earliest in the list until that one ends.
 pub fn walk(spans: [Span], last: Int) -> List<Leg> {
   require last > 0
