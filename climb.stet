@@ -43,7 +43,7 @@ pub fn DrapedPath.climb_without_bumps(self, threshold: F64) -> Climb fails BadTh
     }
   }
 
-  // The totals are added in floats, so they may be a hair under the exact sums.
+  // The totals are added in floats, so they may be slightly under the exact sums.
   one = Exact.of(1.0)
   Climb {
     climb: min(climb.over(one), totals.climb),

@@ -16,7 +16,7 @@ fn any_edges(seed: Int) -> List<Segment> {
   })
 }
 
-// Counts the edges that pass due west of a place, as if it were a hair to the north.
+// Counts the edges that pass due west of a place, as if it were slightly to the north.
 fn winding(edges: [Segment], place: Point) -> Int {
   edges.sum(edge => {
     if (edge.start.y > place.y) == (edge.end.y > place.y) { return 0 }

@@ -21,7 +21,7 @@ test "a square root rounds as the processor's does" (a: F64, b: F64) {
   }
 }
 
-test "a root that's halfway goes to the even F64, and one a hair past that doesn't" {
+test "a root that's halfway goes to the even F64, and one just past that doesn't" {
   one = Exact.of(1.0)
   square = one.plus(Exact.of(1.0.ldexp(-53))).squared()
   expect square.root_over(one) == 1.0

@@ -111,8 +111,8 @@ fn Region.seen_from(self, is_near: fn(Bounds) -> Bool) -> List<Segment> {
 
 // Cuts a segment wherever it meets an edge, and says what's on each side of each stroke.
 pub fn Region.flanks(self, line: Segment) -> List<Flanks> {
-  // Both windings are 0 far behind the segment. Each side is followed as if the line were moved a
-  // hair that way, so a corner that's on the line counts as being on its other side.
+  // Both windings are 0 far behind the segment. Each side is followed as if the line were moved
+  // slightly that way, so a corner that's on the line counts as being on its other side.
   var left = 0, right = 0, meetings = List<Meeting>()
   for edge in @seen_from(bounds => bounds.meets(line)) {
     from = line.side_of(edge.start)

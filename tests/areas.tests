@@ -48,7 +48,7 @@ test "a steep triangle in the middle of a field is reported, in its turn" {
     == [(0, 0.5), (1, 0.75)]
 }
 
-test "a boundary that's a hair outside the ground leaves a small gap, and not a negative one" {
+test "a boundary that's just outside the ground leaves a small gap, and not a negative one" {
   ground = surface_of(["0.1,0.3,0 77,0.9,0 0.1,58.8,0"])
   near = "0.09999999999999999,0.29999999999999993 77.00000000000001,0.9"
   boundary = Polygon { outline: points("{near} 38.55,29.85 0.1,58.800000000000004") }

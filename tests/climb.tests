@@ -33,13 +33,13 @@ test "a threshold that's negative or NaN is refused, with or without ground" {
   expect "{BadThreshold {}}" == "a threshold on height has to be 0 or more"
 }
 
-// Runs of ground whose heights often repeat. Some are a hair apart.
-fn any_path(edit rng: Rng, unit: F64, hair: F64) -> DrapedPath {
+// Runs of ground whose heights often repeat. Some differ only by a tiny `jitter`.
+fn any_path(edit rng: Rng, unit: F64, jitter: F64) -> DrapedPath {
   var runs = List<List<Point>>(), x = 0.0
   for _ in 0..rng.between(1, 3) {
     var run = List<Point>()
     for _ in 0..rng.between(2, 12) {
-      run.push(point(x, F64(rng.between(-4, 4)) * unit + F64(rng.below(4)) * hair))
+      run.push(point(x, F64(rng.between(-4, 4)) * unit + F64(rng.below(4)) * jitter))
       x += 1.0
     }
 

@@ -4,7 +4,7 @@ import drape { BadLimit, PathProblem, Point, Polygon, PolygonProblem, SurfacePro
 import random { Rng }
 import ./samples { broken_pyramid, surface_of }
 
-// Mostly on the pyramid's lines or a hair off them, and sometimes vast.
+// Mostly on the pyramid's lines or just off them, and sometimes vast.
 fn wild_point(edit rng: Rng) -> Point {
   var both = [0.0, 0.0]
   for edit x in both {

@@ -78,7 +78,7 @@ test "a crack too thin to survive rounding is still a gap" {
   expect surface_of([left, right]).drape_path(points("0.9,-0.5 1.1,-0.5")).gaps().size == 1
 }
 
-test "a path that misses a corner by a hair has a piece there, though its ends round together" {
+test "a path that just misses a corner has a piece there, though its ends round together" {
   expect draped(pyramid(), "0,4 1024,{4.0.nextafter(5.0)}")[..3]
     == ["3: 0,4,0 4,4,3", "2: 4,4,3 4,4,3", "1: 4,4,3 8,4,0"]
 }

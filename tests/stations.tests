@@ -56,7 +56,7 @@ test "an island too thin to show in the distances is still ground" {
   expect place(path, 1000.0) == (0.0, 5.0, 1.0)
 }
 
-test "the last station is at the very end, unless that's a hair off the ground" {
+test "the last station is at the very end, unless that's just off the ground" {
   expect place(along("-1000,0 0,1 1e-20,5"), 1000.0) == (1e-20, 5.0, 5.0)
   past = strip("-1000,0 0,1").drape_path(points("-1000,5 1e-20,5"))
   expect place(past, 1000.0) == (0.0, 5.0, 1.0)

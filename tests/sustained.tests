@@ -79,14 +79,14 @@ test "a stretch turns a corner" {
   expect path.sustained_steeper_than(0.125, 8.0).stretches[0].end == point3(12.0, 4.0, 3.0)
 }
 
-test "a ramp that's at the limit is never steep, and one a hair over it is steep throughout" {
+test "a ramp that's at the limit is never steep, and one just over it is steep throughout" {
   path = strip("0,0 50,3 100,6").drape_path(points("0,2 33.3,2 100,2"))
   window = each(5e-324, 1e-20, 0.1, 7.0, 99.9)
   expect spans(path, 0.06, window).is_empty()
   expect spans(path, 0.06.nextafter(0.0), window) == [(0.0, 100.0)]
 }
 
-test "an allowance cures a ramp that decimal heights put a hair over the limit" {
+test "an allowance cures a ramp that decimal heights put just over the limit" {
   path = along("0,100.1 12,100.7")
   expect path.steeper_than(0.05).size == 1 and spans(path, 0.05, 10.0) == [(0.0, 12.0)]
   expect spans(path, 0.05, 10.0, allowance: 0.001).is_empty()
