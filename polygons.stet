@@ -60,8 +60,8 @@ pub fn Surface.drape_polygon(self, polygon: Polygon) -> DrapedPolygon fails Poly
 spec fn Surface.gives_heights_to(self, patch: Patch) -> Bool {
   opaque
   face = @faces.get(patch.triangle) else return false
-  face.steepest_slope() returns _
-    and identical(patch.slope, face.steepest_slope())
+  face.tilt() returns _
+    and identical(patch.slope, face.tilt())
     and is_in_plane(patch.outline, face)
     and every hole in patch.holes { is_in_plane(hole, face) }
 }
@@ -112,7 +112,7 @@ fn Surface.whole_patch(self, triangle: Int) -> Patch {
   claim @gives_heights_to(result)
 
   face = @faces[triangle]
-  Patch { triangle, outline: face.corners.list(), holes: [], slope: face.steepest_slope() }
+  Patch { triangle, outline: face.corners.list(), holes: [], slope: face.tilt() }
 }
 
 // A patch is bounded by the polygon's edges in the triangle, and the triangle's edges in the
@@ -129,7 +129,7 @@ fn Surface.cut_patches(
   var strokes = take cuts
   for number in 0..3 { strokes.append(region.strokes_within(face.edge(number))) }
 
-  slope = face.steepest_slope()
+  slope = face.tilt()
   var patches = List<Patch>()
   for shape in shapes_of(strokes) {
     invariant every patch in patches { @gives_heights_to(patch) }

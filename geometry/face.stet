@@ -64,7 +64,7 @@ pub fn Face.slope_along(self, line: Segment) -> F64 {
 }
 
 // Returns the nearest F64 to the rise over the run, straight uphill.
-pub fn Face.steepest_slope(self) -> F64 {
+pub fn Face.tilt(self) -> F64 {
   normal = @normal()
   normal.x.squared().plus(normal.y.squared()).root_over(normal.z.squared())
 }

@@ -48,12 +48,12 @@ test "a slope depends on the heading" {
   expect ramp().slope_along(segment(0, 0, 3, 4)) == 2.2
   expect ramp().slope_along(segment(5, 0, 0, 0)) == -1.0
   expect ramp().slope_along(segment(0, 1, 2, 0)) == 0.0
-  expect ramp().steepest_slope() == 5.0.sqrt()
+  expect ramp().tilt() == 5.0.sqrt()
 }
 
 test "the slope along a steep sliver's edge is the edge's own" {
   tip = Point3 { x: 1.5, y: 2.0.nextafter(3.0), z: 50.0 }
   sliver = Face.of(corner(0, 0, 0), corner(3, 4, 1), tip) else panic("it has an area")
-  expect sliver.steepest_slope() > 1e15
+  expect sliver.tilt() > 1e15
   expect sliver.slope_along(segment(0, 0, 3, 4)) == 0.2
 }

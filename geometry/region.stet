@@ -31,7 +31,7 @@ data Meeting { spot: Spot, left: Int, right: Int }
 pub fn Region.new(rings: [List<Point>]) -> Region fails Tangled {
   var ring_edges = List<List<Segment>>()
   for number, ring in rings { ring_edges.push(edges_of(ring, is_hole: number > 0)) }
-  whole = region_of(ring_edges)
+  whole = index_rings(ring_edges)
 
   // Edges are cut where a corner touches them, so that rings only ever meet end to end.
   var cut_rings = List<List<Segment>>()
@@ -58,7 +58,7 @@ pub fn Region.new(rings: [List<Point>]) -> Region fails Tangled {
     cut_rings.push(cut_edges)
   }
 
-  if cut_rings == ring_edges { whole } else { region_of(cut_rings) }
+  if cut_rings == ring_edges { whole } else { index_rings(cut_rings) }
 }
 
 // The windings alone would allow three edges to cross at one spot, or to run along one line, since
@@ -75,7 +75,7 @@ fn check_contacts(edge: Segment, touching: [Segment]) fails Tangled {
 // A ring that crosses itself at a corner has a lobe that turns the wrong way, which another ring
 // can hide in the total winding. Its own winding can only change on an edge that something touches.
 fn check_alone(edges: [Segment], touched: [Segment], is_hole: Bool) fails Tangled {
-  alone = region_of([edges.list()])
+  alone = index_rings([edges.list()])
   expected = if is_hole { 0 } else { 1 }
   for edge in touched {
     for Flanks { stroke, left, .. } in alone.flanks(edge) {
@@ -84,7 +84,8 @@ fn check_alone(edges: [Segment], touched: [Segment], is_hole: Bool) fails Tangle
   }
 }
 
-fn region_of(rings: [List<Segment>]) -> Region {
+// Builds the indexes that a region is searched by. It doesn't check the rings.
+fn index_rings(rings: [List<Segment>]) -> Region {
   edges = rings.flatten()
   edge_tree = Tree(edges.map(edge => Bounds.around(edge)))
   circuits = rings.map(ring => Circuit(ring))
