@@ -7,6 +7,7 @@
 pub module
 
 part surface
+part pieces
 part paths
 part path_rules
 part measures
@@ -20,6 +21,7 @@ part areas
 
 import math { ExactSum }
 import ./geometry/area { area_of }
+import ./geometry/between { between, point_between }
 import ./geometry/bounds { Bounds }
 import ./geometry/exact { Exact }
 import ./geometry/face { Contact, Face }

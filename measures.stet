@@ -18,12 +18,6 @@ pub data Totals {
 // A point of an elevation profile. Its distance is from the path's start, on the flat map.
 pub data Sample { distance: F64, height: F64 }
 
-pub fn Piece.plan_length(self) -> F64 { @start.plan().distance_to(@end.plan()) }
-
-pub fn Piece.surface_length(self) -> F64 { @plan_length().hypot(@end.z - @start.z) }
-
-pub fn Gap.length(self) -> F64 { @start.distance_to(@end) }
-
 pub fn DrapedPath.totals(self) -> Totals {
   claim is_steepest(result.steepest, @parts, hair_of(@parts))
 

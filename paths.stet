@@ -2,22 +2,6 @@
 
 part of drape
 
-// A straight stretch of a path, inside one triangle or on its edge.
-pub data Piece {
-  triangle: Int,
-  segment: Int,  // It's between the path's points numbered `segment` and `segment + 1`.
-  start: Point3,
-  end: Point3,
-  start_distance: F64,  // Distances are from the path's start, as measured on the flat map.
-  end_distance: F64,
-  slope: F64,  // This is negative going downhill.
-}
-
-// A straight stretch of a path that has no ground under it, and so has no heights.
-pub data Gap { segment: Int, start: Point, end: Point, start_distance: F64, end_distance: F64 }
-
-pub type Part = piece(Piece) | gap(Gap)
-
 // The parts are in the order of travel, and each starts where the one before it ended. Only
 // `drape_path` makes one.
 pub type DrapedPath { pub readonly parts: List<Part> }
@@ -158,41 +142,6 @@ fn legs_over(marks: Marks, footings: [Footing]) -> List<Leg> {
   walk(spans, marks.last())
 }
 
-pub fn Part.start_distance(self) -> F64 {
-  match self {
-    :piece(piece) => piece.start_distance
-    :gap(gap) => gap.start_distance
-  }
-}
-
-pub fn Part.end_distance(self) -> F64 {
-  match self {
-    :piece(piece) => piece.end_distance
-    :gap(gap) => gap.end_distance
-  }
-}
-
-fn Part.segment(self) -> Int {
-  match self {
-    :piece(piece) => piece.segment
-    :gap(gap) => gap.segment
-  }
-}
-
-fn Part.start(self) -> Point {
-  match self {
-    :piece(piece) => piece.start.plan()
-    :gap(gap) => gap.start
-  }
-}
-
-fn Part.end(self) -> Point {
-  match self {
-    :piece(piece) => piece.end.plan()
-    :gap(gap) => gap.end
-  }
-}
-
 fn DrapedPath.length(self) -> F64 { @parts[@parts.size - 1].end_distance() }
 
 // A length that rounding may explain. It grows with the coordinates, as their rounding does.
@@ -204,10 +153,6 @@ fn DrapedPath.hair(self) -> F64 {
 }
 
 pub fn DrapedPath.pieces(self) -> List<Piece> { pieces_of(@parts) }
-
-fn pieces_of(parts: [Part]) -> List<Piece> {
-  parts.filter_map(part => if part is :piece(piece) { piece } else { none })
-}
 
 pub fn DrapedPath.gaps(self) -> List<Gap> {
   @parts.filter_map(part => if part is :gap(gap) { gap } else { none })

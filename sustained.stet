@@ -179,22 +179,3 @@ fn last_steep(stops: [Stop], from: Int, toward: Int, cutoff: F64) -> Window {
     grade: sign * cutoff,
   }
 }
-
-fn Piece.trim_start(edit self, distance: F64) {
-  @start = point_between(@end, @start, @share_of(@end_distance - distance))
-  @start_distance = distance
-}
-
-fn Piece.trim_end(edit self, distance: F64) {
-  @end = point_between(@start, @end, @share_of(distance - @start_distance))
-  @end_distance = distance
-}
-
-fn point_between(a: Point3, b: Point3, share: F64) -> Point3 {
-  point3(between(a.x, b.x, share), between(a.y, b.y, share), between(a.z, b.z, share))
-}
-
-// Measuring from the nearer end gives each end exactly, and never passes either.
-fn between(a: F64, b: F64, share: F64) -> F64 {
-  if share <= 0.5 { a + (b - a) * share } else { b - (b - a) * (1.0 - share) }
-}

@@ -123,12 +123,3 @@ fn steepest_of(stops: [Stop]) -> Window? {
 }
 
 fn Stop.steepness(self) -> F64 { @window.grade.abs() }
-
-fn Piece.rise(self) -> F64 { @end.z - @start.z }
-
-// How much of the piece a length covers, from 0 to 1. Any length covers all of a piece whose
-// distances have rounded to the same number.
-fn Piece.share_of(self, length: F64) -> F64 {
-  whole = @end_distance - @start_distance
-  if length >= whole { 1.0 } else if length > 0.0 { length / whole } else { 0.0 }
-}
