@@ -10,7 +10,10 @@ part surface
 part pieces
 part paths
 part path_rules
-part measures
+part totals
+part profile
+part steep
+part measure_rules
 part climb
 part windows
 part sustained
@@ -29,6 +32,7 @@ import ./geometry/peak { Peak }
 import ./geometry/plan { Segment, change }
 import ./geometry/region { Region, Tangled }
 import ./geometry/rings { shapes_of }
+import ./geometry/runs { Run, runs_where }
 import ./geometry/spot { Marks, Spot, Stroke }
 import ./geometry/tree { Tree }
 import ./geometry/walk { Leg, Span, walk }

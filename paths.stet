@@ -157,3 +157,8 @@ pub fn DrapedPath.pieces(self) -> List<Piece> { pieces_of(@parts) }
 pub fn DrapedPath.gaps(self) -> List<Gap> {
   @parts.filter_map(part => if part is :gap(gap) { gap } else { none })
 }
+
+// The unbroken runs of ground, in order.
+fn DrapedPath.ground(self) -> List<Run> { runs_where(@parts, part => part is :piece(_)) }
+
+fn DrapedPath.pieces_in(self, run: Run) -> List<Piece> { pieces_of(@parts[run.first..run.end]) }
