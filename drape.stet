@@ -17,6 +17,7 @@ part measure_rules
 part climb
 part windows
 part sustained
+part window_rules
 part stations
 part station_rules
 part polygons

@@ -63,20 +63,6 @@ pub fn DrapedPath.sustained_steeper_than(
   Sustained { stretches, too_short }
 }
 
-spec fn is_within(part: Part, limit: F64) -> Bool {
-  if part is :piece(piece) { -limit <= piece.slope <= limit } else { true }
-}
-
-spec fn short_run(parts: [Part], run: Run, length: F64) -> ShortRun? {
-  start_distance = (try parts.get(run.first)).start_distance()
-  end_distance = (try parts.get(run.end - 1)).end_distance()
-  if end_distance - start_distance >= length {
-    none
-  } else {
-    ShortRun { start_distance, end_distance }
-  }
-}
-
 // The greatest grade that isn't steep. It's divided last, as a window's is, so that a rise which
 // equals what's allowed rounds to the same grade.
 fn cutoff_grade(limit: F64, length: F64, allowance: F64) -> F64 {
@@ -147,20 +133,6 @@ fn extents_of(stops: [Stop], cutoff: F64) -> List<Extent> {
   }
 
   extents
-}
-
-spec fn has_steep_ends(extent: Extent, stops: [Stop], cutoff: F64) -> Bool {
-  0 <= extent.first < extent.end <= stops.size
-    and stops[extent.first].steepness() > cutoff
-    and stops[extent.end - 1].steepness() > cutoff
-}
-
-// They're in order, and no two share a stop or could be joined.
-spec fn are_apart(extents: [Extent]) -> Bool {
-  every i in 1..extents.size {
-    extents[i - 1].end < extents[i].first
-      and not reaches(extents[i - 1].end_distance, extents[i].start_distance)
-  }
 }
 
 // Ends that touch may have been rounded apart.

@@ -108,12 +108,6 @@ fn Slider.stop(edit self, window: Window, first: Int, last: Int) -> Stop {
   Stop { window: Window { ..window, grade }, first, last, doubt }
 }
 
-// A stop lies within its run, and is no steeper than the steepest of its own pieces.
-spec fn is_borne_out(stop: Stop, pieces: [Piece]) -> Bool {
-  0 <= stop.first <= stop.last < pieces.size
-    and any i in stop.first..=stop.last { not stop.window.grade.abs() > pieces[i].slope.abs() }
-}
-
 // A tie mustn't be settled by rounding, which could move the answer to the far end of the path.
 fn steepest_of(stops: [Stop]) -> Window? {
   top = try stops.max_by(stop => stop.steepness())
