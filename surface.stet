@@ -147,6 +147,10 @@ fn open_edges(faces: [Face]) -> List<OpenEdge> fails SurfaceProblem {
 fn list_edge_uses(faces: [Face]) -> List<EdgeUse> fails SurfaceProblem {
   claim if succeeds { corners_agree(faces) }
 
+  // An edge's key has its two corners' numbers as its digits, in a base that no number can reach.
+  // There are the most corners if no two faces share one.
+  most_corners = 3 * faces.size
+
   var corners = Map<(u64, u64), Corner>(), edge_uses = List<EdgeUse>()
   for triangle, face in faces {
     var numbers = [0, 0, 0]
@@ -168,7 +172,7 @@ fn list_edge_uses(faces: [Face]) -> List<EdgeUse> fails SurfaceProblem {
 
     for i, from in numbers {
       to = numbers[(i + 1) % 3]
-      key = min(from, to) * 3 * faces.size + max(from, to)
+      key = min(from, to) * most_corners + max(from, to)
       edge_uses.push(EdgeUse { key, triangle, number: u8(i), is_rising: from < to })
     }
   }

@@ -135,8 +135,12 @@ fn extents_of(stops: [Stop], cutoff: F64) -> List<Extent> {
   extents
 }
 
-// Ends that touch may have been rounded apart.
-fn reaches(end: F64, next_start: F64) -> Bool { next_start - end <= 1e-12 * end }
+// Ends that touch may have been rounded apart, so they count as touching if their distances agree
+// to twelve digits. This isn't the hair, which is a share of the whole path's length or of its
+// coordinates. It's a share of just the distance so far.
+const touching_share = 1e-12
+
+fn reaches(end: F64, next_start: F64) -> Bool { next_start - end <= touching_share * end }
 
 // Slides a window from a steep stop toward a neighbor that isn't, until it ceases to be steep. If
 // there's no such neighbor, it's at the end of its run already.

@@ -32,6 +32,10 @@ data Stop { window: Window, first: Int, last: Int, doubt: F64 }
 // Grades that are further apart than this never tie, however much was rounded.
 const max_doubt = 1e-9
 
+// One rounding moves a number by at most 1.1e-16 of its size. This allows for nine, since a grade
+// takes several steps to work out, and a tie is between two grades.
+const rounding_share = 1e-15
+
 // A window on its way along a run, with the steepest slopes up and down that are in it.
 type Slider { pieces: [Piece], length: F64, uphill: Peak, downhill: Peak }
 
@@ -99,12 +103,13 @@ fn Slider.stop(edit self, window: Window, first: Int, last: Int) -> Stop {
   most = inside[@uphill.since(first) - first].slope
   grade = window.grade.clamp(least, most)
 
-  // Each vertex is rounded once, and the distances once more for each segment.
+  // Rounding moves the window's rise by a share of its heights, and of its positions and distances
+  // times the slope. Each vertex is rounded once, and the distances once more for each segment.
   (start, end) = (@pieces[first], @pieces[last])
   segments = F64(end.segment - start.segment + 1)
   plan_size = end.end.x.abs() + end.end.y.abs() + segments * end.end_distance
   size = start.start.z.abs() + end.end.z.abs() + max(most, -least) * plan_size
-  doubt = if least == most { 0.0 } else { min(1e-15 * size / @length, max_doubt) }
+  doubt = if least == most { 0.0 } else { min(rounding_share * size / @length, max_doubt) }
   Stop { window: Window { ..window, grade }, first, last, doubt }
 }
 
