@@ -2,15 +2,21 @@
 
 part of drape
 
-// The distances start at 0, run on from each part to the next, and never go back. That they never
-// go back is only tested.
-spec fn are_in_order(parts: [Part]) -> Bool {
-  (if parts.first() is some(first) { first.start_distance() == 0.0 } else { true })
-    and (every i in 1..parts.size { parts[i - 1].end_distance() == parts[i].start_distance() })
-    and (every part in parts { part.start_distance() <= part.end_distance() })
-    and every j in 0..parts.size {
-      every i in 0..j { parts[i].end_distance() <= parts[j].start_distance() }
+// No part ends at a smaller distance than it starts at. This is only tested, and the claims that
+// name it take it as given.
+spec fn go_forward(parts: [Part]) -> Bool {
+  every part in parts { part.start_distance() <= part.end_distance() }
+}
+
+// Each of a path's parts starts where the one before it ended, so that puts them all in order.
+proof fn parts_are_in_order(path: DrapedPath) {
+  claim if go_forward(path.parts) {
+    every j in 0..path.parts.size {
+      every i in 0..j {
+        path.parts[i].end_distance() <= path.parts[j].start_distance()
+      }
     }
+  }
 }
 
 spec fn Part.spans(self, distance: F64) -> Bool { @start_distance() <= distance <= @end_distance() }

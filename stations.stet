@@ -25,11 +25,12 @@ pub fn DrapedPath.station_at(self, distance: F64) -> Station fails BadDistance {
   }
 
   // Missing ground is never given a height, and ground that's there always is.
-  claim if succeeds and are_in_order(@parts) {
+  claim if succeeds and go_forward(@parts) {
     (result.height is not none)
       == any part in @parts { part is :piece(_) and part.spans(result.distance) }
   }
 
+  proof parts_are_in_order(self)
   is_near = distance <= @length() or distance - @length() <= @hair()
   if not (0.0 <= distance and is_near) { fail BadDistance { distance } }
   along = if distance > @length() { @length() } else { distance }
@@ -39,13 +40,14 @@ pub fn DrapedPath.station_at(self, distance: F64) -> Station fails BadDistance {
 // Returns the number of the part that a station is in. Several reach its distance where they meet,
 // or are too short to show in the distances, and then a piece comes before any gap.
 fn DrapedPath.part_at(self, distance: F64) -> Int {
-  claim if are_in_order(@parts) and 0.0 <= distance <= @length() {
+  claim if go_forward(@parts) and 0.0 <= distance <= @length() {
     @parts.get(result) is some(found)
       and found.spans(distance)
       and (found is :piece(_)
         or every part in @parts { part is :gap(_) or not part.spans(distance) })
   }
 
+  proof parts_are_in_order(self)
   if distance == @length() and @parts.last() is some(:piece(_)) { return @parts.size - 1 }
 
   first = @parts.partition_point(part => part.end_distance() < distance)
@@ -101,20 +103,19 @@ BadSpacing is Shown {
 // A multiple other than 0 is left out if it's short of the end by a hair or less.
 pub fn DrapedPath.stations_every(self, spacing: F64) -> List<StationRow> fails BadSpacing {
   claim succeeds == is_good_spacing(spacing, @length(), hair_of(@parts))
-  claim if succeeds { result.size <= 10_000_000 }
 
-  // No station is skipped, and the end isn't listed twice.
+  // No station is skipped, the end isn't listed twice, and there are at most ten million rows.
   claim if succeeds {
     are_paced(result.map(row => row.station.distance), spacing, @length(), hair_of(@parts))
   }
 
   // A row and a single station at the same distance agree exactly.
-  claim if succeeds and are_in_order(@parts) {
+  claim if succeeds and go_forward(@parts) {
     every row in result { identical(row.station, @station_at(row.station.distance)) }
   }
 
   // Nothing is measured across a gap.
-  claim if succeeds and are_in_order(@parts) {
+  claim if succeeds and go_forward(@parts) {
     every i, row in result {
       if row.grade is not none {
         i > 0 and is_clear(@parts, result[i - 1].station.distance, row.station.distance)
@@ -122,17 +123,18 @@ pub fn DrapedPath.stations_every(self, spacing: F64) -> List<StationRow> fails B
     }
   }
 
+  proof parts_are_in_order(self)
   distances = table_distances(@length(), @hair(), spacing)
   var rows = List<StationRow>(), reached = 0
   rows.reserve(distances.size)
   for done, distance in distances {
     invariant rows.size == done
     invariant every i in 0..done { identical(rows[i].station.distance, distances[i]) }
-    invariant if are_in_order(@parts) and done > 0 {
+    invariant if go_forward(@parts) and done > 0 {
       @parts.get(reached) is some(part) and part.spans(distances[done - 1])
     }
 
-    invariant if are_in_order(@parts) {
+    invariant if go_forward(@parts) {
       every i in 0..done {
         if rows[i].grade is not none { i > 0 and is_clear(@parts, distances[i - 1], distances[i]) }
       }

@@ -37,10 +37,9 @@ pub fn DrapedPath.steeper_than(self, limit: F64) -> List<Stretch> fails BadLimit
     }
   }
 
-  // None is empty, and no two overlap or could be joined.
+  // They're in order, and no two overlap or could be joined.
   claim if succeeds {
-    (every stretch in result { 0 <= stretch.first < stretch.end <= @parts.size })
-      and every i in 1..result.size { result[i - 1].end < result[i].first }
+    every i in 1..result.size { result[i - 1].end < result[i].first }
   }
 
   if not limit >= 0.0 { fail BadLimit {} }

@@ -10,7 +10,6 @@ pub fn runs_where<T>(items: [T], passes: fn(T) -> Bool) -> List<Run> {
   }
 
   claim every run in result { 0 <= run.first < run.end <= items.size }
-  claim every i in 1..result.size { result[i - 1].end < result[i].first }
   claim every j in 0..result.size {
     every i in 0..j { result[i].end < result[j].first }
   }
