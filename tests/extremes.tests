@@ -2,7 +2,7 @@
 
 import drape { BadLimit, PathProblem, Point, Polygon, PolygonProblem, SurfaceProblem, point }
 import random { Rng }
-import ./samples { broken_pyramid, surface_of }
+import ./samples { broken_pyramid, ends_of, surface_of }
 
 // Mostly on the pyramid's lines or just off them, and sometimes vast.
 fn wild_point(edit rng: Rng) -> Point {
@@ -25,11 +25,7 @@ test "a wild path is still unbroken from its first point to its last" (seed: Int
   corners = [point(-1.0, 3.0), wild_point(edit rng), wild_point(edit rng), wild_point(edit rng)]
   var reached = corners[0], distance = 0.0
   for part in broken_pyramid().drape_path(corners).parts {
-    (start, end) = match part {
-      :piece(piece) => (piece.start.plan(), piece.end.plan())
-      :gap(gap) => (gap.start, gap.end)
-    }
-
+    (start, end) = ends_of(part)
     expect start == reached
       and part.start_distance() == distance
       and part.end_distance() >= distance

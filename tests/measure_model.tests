@@ -2,12 +2,11 @@
 
 import drape { DrapedPath, Part, Sample, Totals }
 import random
-import ./worlds { any_route, any_world }
+import ./worlds { any_hike }
 
 fn any_path(seed: Int) -> DrapedPath {
   var rng = random.new(seed)
-  surface = any_world(edit rng).surface(1.0)
-  surface.drape_path(any_route(edit rng).map(v => v.scaled(1.0)))
+  any_hike(edit rng).path
 }
 
 // This goes by distances and slopes, where the package goes by vertices.

@@ -2,6 +2,7 @@
 
 import drape { Part, Point, point }
 import random
+import ./samples { ends_of }
 import ./worlds { Vertex, World, any_route, any_world, turn }
 
 // How far along a segment something is. The bottom is positive.
@@ -54,11 +55,7 @@ fn check_segment(world: World, trip: Trip, distance: F64, parts: [Part]) {
   for (start, end) in overlaps.filter_map(overlap => overlap) { stops.extend([start, end]) }
 
   for number, part in parts {
-    (start, end) = match part {
-      :piece(piece) => (piece.start.plan(), piece.end.plan())
-      :gap(gap) => (gap.start, gap.end)
-    }
-
+    (start, end) = ends_of(part)
     to = stops.first_where(stop => trip.position(stop) == end) else panic("it ends at no edge")
     expect start == trip.position(from) and from.is_before(to)
     expect part.start_distance().is_near(distance + trip.length_to(from), 1e-12 * trip.unit)

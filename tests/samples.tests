@@ -1,6 +1,6 @@
-// Small surfaces that several tests use.
+// Small surfaces that several tests use, and ways to write and read shapes.
 
-import drape { DrapedPath, Point, Point3, Surface, point, point3 }
+import drape { DrapedPath, Part, Point, Point3, Surface, point, point3 }
 
 // Reads "0,0 4,0 4,4" as three points.
 pub fn points(text: Str) -> List<Point> { numbers(text).map(n => point(n[0], n[1])) }
@@ -46,8 +46,19 @@ pub fn strip_of(runs: [List<Point>]) -> Surface {
 // Reads "0,0 8,4 | 9,20 25,21" as two such runs.
 pub fn strip(text: Str) -> Surface { strip_of(text.split('|').map(run => points(run))) }
 
+// A strip that's level, rises 5 in 20, and is level again.
+pub const hill = "0,0 20,0 40,5 60,5"
+
 // Follows y = 5 from a strip's first x to its last.
 pub fn along(text: Str) -> DrapedPath {
   pairs = points(text.replace("|", ""))
   strip(text).drape_path([point(pairs[0].x, 5.0), point(pairs[pairs.size - 1].x, 5.0)])
+}
+
+// A part's start and end on the map.
+pub fn ends_of(part: Part) -> (Point, Point) {
+  match part {
+    :piece(piece) => (piece.start.plan(), piece.end.plan())
+    :gap(gap) => (gap.start, gap.end)
+  }
 }

@@ -3,7 +3,7 @@
 
 import drape { DrapedPath, Point, Station, point }
 import random
-import ./worlds { Vertex, World, any_route, any_world, turn }
+import ./worlds { Hike, Vertex, World, any_hike, turn }
 
 // The model works on the lattice, and the path is `unit` times as large.
 data Survey { world: World, route: List<Point>, unit: F64, path: DrapedPath }
@@ -93,8 +93,7 @@ fn Survey.check_table(self, spacing: F64) {
 
 fn any_survey(seed: Int, unit: F64) -> Survey {
   var rng = random.new(seed)
-  (world, route) = (any_world(edit rng), any_route(edit rng))
-  path = world.surface(unit).drape_path(route.map(v => v.scaled(unit)))
+  Hike { world, route, path } = any_hike(edit rng, unit)
   Survey { world, route: route.map(v => v.scaled(1.0)), unit, path }
 }
 

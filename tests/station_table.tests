@@ -1,7 +1,5 @@
 import drape { BadSpacing, StationRow, point }
-import ./samples { along, points, pyramid, strip, surface_of }
-
-const hill = "0,0 20,0 40,5 60,5"
+import ./samples { along, hill, points, pyramid, strip, surface_of }
 
 // Checks a column against figures such as "- 0.05 0", where a dash stands for none.
 fn check_column(column: [F64?], figures: Str) {

@@ -1,7 +1,5 @@
 import drape { BadDistance, DrapedPath, Station, point }
-import ./samples { along, points, pyramid, strip, surface_of }
-
-const hill = "0,0 20,0 40,5 60,5"
+import ./samples { along, hill, points, pyramid, strip, surface_of }
 
 fn place(path: DrapedPath, distance: F64) -> (F64, F64, F64?) {
   station = path.station_at(distance)

@@ -1,5 +1,5 @@
 import drape { BadAllowance, BadLimit, BadWindow, DrapedPath, Sustained, Window, point3 }
-import ./samples { along, points, pyramid, strip }
+import ./samples { along, hill, points, pyramid, strip }
 
 fn spans(path: DrapedPath, limit: F64, window: F64, allowance: F64 = 0.0) -> List<(F64, F64)> {
   found = path.sustained_steeper_than(limit, window, allowance)
@@ -12,7 +12,7 @@ fn too_short(path: DrapedPath, window: F64) -> List<(F64, F64)> {
 }
 
 test "a stretch begins and ends within pieces, and has the totals of just that part" {
-  path = along("0,0 20,0 40,5 60,5")
+  path = along(hill)
   [stretch] = path.sustained_steeper_than(0.125, window: 10.0).stretches else panic("it has one")
   expect (stretch.start_distance, stretch.end_distance) == (15.0, 45.0)
   expect (stretch.start, stretch.end) == (point3(15.0, 5.0, 0.0), point3(45.0, 5.0, 5.0))
@@ -25,7 +25,7 @@ test "a stretch begins and ends within pieces, and has the totals of just that p
 }
 
 test "an allowance shortens a stretch, and a window that's at the limit isn't steep" {
-  path = along("0,0 20,0 40,5 60,5")
+  path = along(hill)
   expect spans(path, 0.125, 10.0, allowance: 0.5) == [(17.0, 43.0)]
   expect spans(path, each(0.25, F64.infinity()), 10.0).is_empty()
   expect spans(path, 0.125, 10.0, allowance: each(1.25, F64.infinity())).is_empty()
@@ -128,7 +128,7 @@ test "a refusal says which number was wrong, with or without ground" {
 }
 
 test "if several numbers are wrong, the first is the one that's refused" {
-  path = along("0,0 20,0 40,5 60,5")
+  path = along(hill)
   expect path.sustained_steeper_than(-1.0, 0.0, -1.0) fails BadLimit {}
   expect path.sustained_steeper_than(0.1, 0.0, -1.0) fails BadWindow {}
 }

@@ -4,7 +4,7 @@
 import drape { DrapedPath, Piece, Point3, SustainedStretch, Window, point, point3 }
 import random { Rng }
 import ./samples { strip_of }
-import ./worlds { any_route, any_world }
+import ./worlds { any_hike }
 
 // Heights are counted in 120ths, so that they're whole at every whole x, and so is every limit.
 const unit = 120
@@ -147,7 +147,7 @@ fn check_stretch(stretch: SustainedStretch, run: [Piece], length: F64, most: F64
 
 test "on any terrain, each steep window is in a stretch that has the right figures" (seed: Int) {
   var rng = random.new(seed), judged = 0, too_short = List<(F64, F64)>()
-  path = any_world(edit rng).surface(1.0).drape_path(any_route(edit rng).map(v => v.scaled(1.0)))
+  path = any_hike(edit rng).path
   (length, limit, allowance) = (0.5 + 9.0 * rng.float(), 0.6 * rng.float(), rng.float())
   most = limit * length + allowance
   found = path.sustained_steeper_than(limit, length, allowance)

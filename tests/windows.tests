@@ -1,6 +1,6 @@
 import drape { BadWindow, DrapedPath, point }
 import random
-import ./samples { along, points, pyramid, strip, strip_of }
+import ./samples { along, hill, points, pyramid, strip, strip_of }
 import ./worlds { any_route, any_world }
 
 fn steepest(path: DrapedPath, length: F64) -> (F64, F64, F64)? {
@@ -8,7 +8,6 @@ fn steepest(path: DrapedPath, length: F64) -> (F64, F64, F64)? {
 }
 
 test "the steepest window is the first of its equals, and is negative downhill" {
-  hill = "0,0 20,0 40,5 60,5"
   expect steepest(along(hill), 10.0) == (20.0, 30.0, 0.25)
   expect steepest(strip(hill).drape_path(points("60,5 0,5")), 10.0) == (20.0, 30.0, -0.25)
   expect steepest(along("0,5 20,0 40,5"), 10.0) == (0.0, 10.0, -0.25)

@@ -1,6 +1,6 @@
 // Random terrain on a coarse lattice, where lines often hit corners and follow edges.
 
-import drape { Point, Surface, point, point3 }
+import drape { DrapedPath, Point, Surface, point, point3 }
 import random { Rng }
 
 pub data Vertex { x: Int, y: Int, z: Int }
@@ -55,6 +55,14 @@ pub fn any_route(edit rng: Rng) -> List<Vertex> {
   }
 
   route
+}
+
+// A route over a world, and its path. The path is `unit` times as large as the lattice.
+pub data Hike { world: World, route: List<Vertex>, path: DrapedPath }
+
+pub fn any_hike(edit rng: Rng, unit: F64 = 1.0) -> Hike {
+  (world, route) = (any_world(edit rng), any_route(edit rng))
+  Hike { world, route, path: world.surface(unit).drape_path(route.map(v => v.scaled(unit))) }
 }
 
 pub fn Vertex.scaled(self, unit: F64, origin: Point = point(0.0, 0.0)) -> Point {
