@@ -2,17 +2,11 @@
 // hair, or a table lists its end twice.
 
 import drape { DrapedPath, Point, Point3, Surface, point, point3 }
-import math { exact_sum }
-
-// Every three vertices are a triangle.
-fn surface_of(vertices: [Point3]) -> Surface {
-  Surface(vertices, List.filled_by(vertices.size / 3, n => [3 * n, 3 * n + 1, 3 * n + 2]))
-}
+import /tests/common { hair_for, length_of, loose_surface }
 
 fn is_measured_well(name: Str, route: [Point], path: DrapedPath) -> Bool {
-  length = exact_sum(List.filled_by(route.size - 1, i => route[i].distance_to(route[i + 1])))
-  last = route[route.size - 1]
-  hair = 1e-12 * max(length, max(last.x.abs(), last.y.abs()))
+  length = length_of(route)
+  hair = hair_for(length, route[route.size - 1])
 
   totals = path.totals()
   end = path.parts[path.parts.size - 1].end_distance()
@@ -57,7 +51,7 @@ fn band(cells: Int, has_verges: Bool) -> Surface {
     }
   }
 
-  surface_of(vertices)
+  loose_surface(vertices)
 }
 
 fn is_staked_well(segments: Int) -> Bool {

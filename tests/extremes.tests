@@ -2,6 +2,7 @@
 
 import drape { BadLimit, PathProblem, Point, Polygon, PolygonProblem, SurfaceProblem, point }
 import random { Rng }
+import ./common { hair_for }
 import ./samples { broken_pyramid, ends_of, surface_of }
 
 // Mostly on the pyramid's lines or just off them, and sometimes vast.
@@ -49,8 +50,7 @@ test "a wild path's stretches are in order and on the ground, for a window of an
   length = (1.0 + rng.float()).ldexp(rng.between(each(-1074, -60, -2), 2))
   found = path.sustained_steeper_than(0.3, length)
   steepest = path.steepest_window(length)
-  end = path.parts[path.parts.size - 1].end_distance()
-  hair = 1e-12 * max(end, max(corners[3].x.abs(), corners[3].y.abs()))
+  hair = hair_for(path.parts[path.parts.size - 1].end_distance(), corners[3])
   expect (steepest is none) == (found.too_short.size == path.profile().size)
   expect found.stretches.is_empty() == ((steepest?.grade.abs() else 0.0) <= 0.3)
   for stretch in found.stretches {

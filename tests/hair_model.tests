@@ -2,8 +2,8 @@
 // trail misses the corners that it's meant to go through, and isn't quite as long as it's meant to.
 
 import drape { BadDistance, DrapedPath, Piece, Point, point }
-import math { exact_sum }
 import random
+import ./common { hair_for, length_of }
 import ./worlds { Vertex, any_route, any_world }
 
 // The length is worked out from the route that was drawn.
@@ -16,10 +16,8 @@ fn any_trail(seed: Int) -> Trail {
   step = [0.3, 0.3, 1e-6][rng.below(3)]
   surface = any_world(edit rng, halves: false).surface(step, origin)
   route = any_route(edit rng).map(v => v.scaled(step, origin))
-  length = exact_sum(List.filled_by(route.size - 1, i => route[i].distance_to(route[i + 1])))
-  last = route[route.size - 1]
-  hair = 1e-12 * max(length, max(last.x.abs(), last.y.abs()))
-  Trail { path: surface.drape_path(route), length, hair }
+  length = length_of(route)
+  Trail { path: surface.drape_path(route), length, hair: hair_for(length, route[route.size - 1]) }
 }
 
 test "a distance up to a hair past the end gives the last row's station, and no other does" (

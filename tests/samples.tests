@@ -1,6 +1,7 @@
 // Small surfaces that several tests use, and ways to write and read shapes.
 
 import drape { DrapedPath, Part, Point, Point3, Surface, point, point3 }
+import ./common { loose_surface }
 
 // Reads "0,0 4,0 4,4" as three points.
 pub fn points(text: Str) -> List<Point> { numbers(text).map(n => point(n[0], n[1])) }
@@ -13,8 +14,7 @@ fn numbers(text: Str) -> List<List<F64>> {
 
 // Each text has the three corners of one triangle.
 pub fn surface_of(triangles: [Str]) -> Surface {
-  corners = List.filled_by(triangles.size, n => [3 * n, 3 * n + 1, 3 * n + 2])
-  Surface(triangles.flat_map(text => points3(text)), corners)
+  loose_surface(triangles.flat_map(text => points3(text)))
 }
 
 // An 8 by 8 square that rises to 3 in the middle. Its faces are south, east, north and west.

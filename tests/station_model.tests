@@ -3,14 +3,11 @@
 
 import drape { DrapedPath, Point, Station, point }
 import random
+import ./common { hair_for, length_of }
 import ./worlds { Hike, Vertex, World, any_hike, turn }
 
 // The model works on the lattice, and the path is `unit` times as large.
 data Survey { world: World, route: List<Point>, unit: F64, path: DrapedPath }
-
-fn Survey.length(self) -> F64 {
-  List.filled_by(@route.size - 1, i => @route[i].distance_to(@route[i + 1])).sum()
-}
 
 fn Survey.position_at(self, distance: F64) -> Point {
   var left = distance
@@ -58,9 +55,8 @@ fn Survey.check(self, station: Station) {
 
 fn Survey.check_table(self, spacing: F64) {
   rows = @path.stations_every(spacing * @unit)
-  last = @route[@route.size - 1]
-  hair = 1e-12 * max(@length(), max(last.x.abs(), last.y.abs()))
-  expect rows.size == ((@length() - hair) / spacing).ceil().to_int().map(n => n + 1)
+  (length, last) = (length_of(@route), @route[@route.size - 1])
+  expect rows.size == ((length - hair_for(length, last)) / spacing).ceil().to_int().map(n => n + 1)
   for i, row in rows {
     @check(row.station)
     distance = row.station.distance
@@ -110,5 +106,7 @@ test "a station agrees with the model at each end of a part, and within it" (see
 // Whole spacings often land on corners and edges, and a share of the length lands near the end.
 test "a table agrees with the model, and with single stations" (seed: Int) {
   survey = any_survey(seed, 1.0.ldexp(each(0, -600, 300)))
-  for spacing in [1.0, 4.0, 2.7, 19.0, survey.length() / 7.0] { survey.check_table(spacing) }
+  for spacing in [1.0, 4.0, 2.7, 19.0, length_of(survey.route) / 7.0] {
+    survey.check_table(spacing)
+  }
 }

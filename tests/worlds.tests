@@ -2,6 +2,7 @@
 
 import drape { DrapedPath, Point, Surface, point, point3 }
 import random { Rng }
+import ./common { loose_surface }
 
 pub data Vertex { x: Int, y: Int, z: Int }
 pub data World { triangles: List<[Vertex; 3]> }
@@ -74,7 +75,7 @@ pub fn World.surface(self, unit: F64, origin: Point = point(0.0, 0.0)) -> Surfac
     corners.map(v => v.scaled(unit, origin).at_height(F64(v.z) * unit))
   })
 
-  Surface(vertices, List.filled_by(@triangles.size, n => [3 * n, 3 * n + 1, 3 * n + 2]))
+  loose_surface(vertices)
 }
 
 // Twice the area of a triangle, which is negative if it turns clockwise.
