@@ -1,6 +1,6 @@
-// Coordinates that no survey would give, and the messages for what's refused.
+// Coordinates that no survey would give.
 
-import drape { BadLimit, PathProblem, Point, Polygon, PolygonProblem, SurfaceProblem, point }
+import drape { Point, Polygon, point }
 import random { Rng }
 import ./common { hair_for }
 import ./samples { broken_pyramid, ends_of, surface_of }
@@ -118,19 +118,4 @@ test "a wild polygon and its mirror image cover the same ground" (seed: Int) {
   south = field.patches.filter(patch => patch.triangle == 0).flat_map(patch => patch.outline)
   west = mirrored.patches.filter(patch => patch.triangle == 2).flat_map(patch => patch.outline)
   expect south.map(p => (p.x, p.y, p.z)).sorted() == west.map(p => (p.y, p.x, p.z)).sorted()
-}
-
-test "each refusal says what's wrong and where" {
-  at = point(1.5, 2.0)
-  expect "{SurfaceProblem.no_such_vertex(1, 9)}" == "triangle 1 names a missing vertex, 9"
-  expect "{SurfaceProblem.no_area(1)}" == "triangle 1 has no area, seen from above"
-  expect "{SurfaceProblem.overlap(1, 2)}" == "triangles 1 and 2 overlap, seen from above"
-  expect "{SurfaceProblem.two_heights(1, 2, at)}".ends_with("different heights at (1.5, 2)")
-  expect "{SurfaceProblem.out_of_range(3)}".starts_with("a coordinate of vertex 3 isn't a number")
-  expect "{PathProblem.out_of_range(3)}".starts_with("a coordinate of point 3 isn't a number")
-  expect "{PathProblem.no_length}" == "a path needs two different points"
-  expect "{PolygonProblem.out_of_range(1, 3)}".starts_with("a coordinate of point 3 in ring 1")
-  expect "{PolygonProblem.too_few_points(1)}" == "ring 1 needs three different points"
-  expect "{PolygonProblem.tangled(at)}".starts_with("near (1.5, 2), edges cross")
-  expect "{BadLimit {}}" == "a limit on slope has to be 0 or more"
 }

@@ -114,4 +114,5 @@ test "a limit that would hide every slope, or report level ground, is refused" {
   path = pyramid().drape_path(points("0,4 8,4"))
   expect path.steeper_than(each(F64.nan(), -0.1)) fails BadLimit {}
   expect steep(path, F64.infinity()).is_empty()
+  expect "{BadLimit {}}" == "a limit on slope has to be 0 or more"
 }

@@ -1,4 +1,4 @@
-import drape { Point3, Surface, point, point3 }
+import drape { PathProblem, Point3, Surface, point, point3 }
 import ./samples { broken_pyramid, points, pyramid, surface_of }
 
 fn shown(p: Point3) -> Text { "{p.x},{p.y},{p.z}" }
@@ -98,4 +98,9 @@ test "a bare stretch has a gap for each segment, which knows its number and dist
 test "a path needs a length, and numbers for its points" {
   expect pyramid().drape_path(points(each("", "1,1", "1,1 1,1"))) fails :no_length
   expect pyramid().drape_path([point(0.0, 0.0), point(F64.nan(), 0.0)]) fails :out_of_range(1)
+}
+
+test "a refusal says what's wrong and where" {
+  expect "{PathProblem.out_of_range(3)}".starts_with("a coordinate of point 3 isn't a number")
+  expect "{PathProblem.no_length}" == "a path needs two different points"
 }

@@ -1,4 +1,4 @@
-import drape { DrapedPolygon, Point3, Polygon, Surface, point }
+import drape { DrapedPolygon, Point3, Polygon, PolygonProblem, Surface, point }
 import ./samples { broken_pyramid, points, pyramid, surface_of }
 
 // The first ring is the outline.
@@ -62,6 +62,13 @@ test "a bad ring is refused by its number" {
 test "a side that doubles back over itself is refused" {
   found = "0,0 1.6,0 0.1,0 2.4,0 1.4,1.5 0,3.2 1,0.6 0.6,1.4"
   expect draped(pyramid(), [each(found, "0,2 7,2 1,2 8,2 4,7")]) fails :tangled(_)
+}
+
+test "a refusal says what's wrong and where" {
+  at = point(1.5, 2.0)
+  expect "{PolygonProblem.out_of_range(1, 3)}".starts_with("a coordinate of point 3 in ring 1")
+  expect "{PolygonProblem.too_few_points(1)}" == "ring 1 needs three different points"
+  expect "{PolygonProblem.tangled(at)}".starts_with("near (1.5, 2), edges cross")
 }
 
 fn gaps(surface: Surface, rings: [Str]) -> List<Text> {

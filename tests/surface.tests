@@ -1,4 +1,4 @@
-import drape { Surface, point, point3 }
+import drape { Surface, SurfaceProblem, point, point3 }
 import ./samples { broken_pyramid, points3, pyramid, surface_of }
 
 test "there's a height inside a triangle, and on its edges and corners" {
@@ -56,6 +56,15 @@ test "a corner may lie on another triangle's edge, at the nearest F64 to its hei
   third = 1.0 / 3.0
   expect surface_of(["0,0,0 3,0,1 0,3,0", "0,0,0 1,0,{third} 0,-1,0"]) succeeds
   expect surface_of(["0,0,0 3,0,1 0,3,0", "0,0,0 1,0,0.333 0,-1,0"]) fails :two_heights(0, 1, _)
+}
+
+test "a refusal says what's wrong and where" {
+  at = point(1.5, 2.0)
+  expect "{SurfaceProblem.no_such_vertex(1, 9)}" == "triangle 1 names a missing vertex, 9"
+  expect "{SurfaceProblem.no_area(1)}" == "triangle 1 has no area, seen from above"
+  expect "{SurfaceProblem.overlap(1, 2)}" == "triangles 1 and 2 overlap, seen from above"
+  expect "{SurfaceProblem.two_heights(1, 2, at)}".ends_with("different heights at (1.5, 2)")
+  expect "{SurfaceProblem.out_of_range(3)}".starts_with("a coordinate of vertex 3 isn't a number")
 }
 
 // With corners on a grid this small, two triangles that overlap share one of the sampled points.
