@@ -1,8 +1,9 @@
 // Fails if rounding builds up along a path of very many parts, so that a length is off by over a
 // hair, or a table lists its end twice.
 
-import drape { DrapedPath, Point, Point3, Surface, point, point3 }
+import drape { DrapedPath, Point, Surface, point, point3 }
 import /tests/common { hair_for, length_of, loose_surface }
+import ./scenes { Cell, cut_northwest, vertices_of }
 
 fn is_measured_well(name: Str, route: [Point], path: DrapedPath) -> Bool {
   length = length_of(route)
@@ -40,18 +41,13 @@ fn corner(column: Int, row: Int) -> Point {
 
 // The cells along that grid's diagonal. A line along it just misses each corner, where it has parts
 // so short that their rounded ends are far from its heading.
-fn band(cells: Int, has_verges: Bool) -> Surface {
-  var vertices = List<Point3>()
-  for column in 0..cells {
-    for row in column - 1..=column + 1 {
-      if row != column and not has_verges { continue }
-      for (east, north) in [(0, 0), (1, 0), (0, 1), (1, 0), (1, 1), (0, 1)] {
-        vertices.push(corner(column + east, row + north).at_height(0.0))
-      }
-    }
+fn band(size: Int, has_verges: Bool) -> Surface {
+  var cells = List<Cell>()
+  for i in 0..size {
+    if has_verges { cells.extend([(i, i - 1), (i, i), (i, i + 1)]) } else { cells.push((i, i)) }
   }
 
-  loose_surface(vertices)
+  loose_surface(vertices_of(cells, cut_northwest, (x, y) => corner(x, y).at_height(0.0)))
 }
 
 fn is_staked_well(segments: Int) -> Bool {
