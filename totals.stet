@@ -24,19 +24,37 @@ pub fn DrapedPath.totals(self) -> Totals {
 fn totals_of(parts: [Part], hair: F64) -> Totals {
   claim is_steepest(result.steepest, parts, hair)
 
-  var tally = Tally {}
-  for straight in parts.chunks_by(part => part.segment()) {
-    heading = heading_of(straight[0].start(), straight[straight.size - 1].end())
-    for part in straight { tally.add(part, progress_of(part, heading)) }
-  }
+  // The lengths are added exactly, which keeps them within a hair on a long path.
+  var climb = 0.0, descent = 0.0, plan = ExactSum(), surface = ExactSum(), gaps = ExactSum()
+  measure_each(parts, (part, length) => match part {
+    :gap(_) => gaps.add(length)
+    :piece(piece) => {
+      rise = piece.rise()
+      if rise > 0.0 { climb += rise } else { descent -= rise }
+      plan.add(length)
+      surface.add(length.hypot(rise))
+    }
+  })
 
   Totals {
-    plan_length: tally.plan_length.value(),
-    surface_length: tally.surface_length.value(),
-    gap_length: tally.gap_length.value(),
-    climb: tally.climb,
-    descent: tally.descent,
+    plan_length: plan.value(),
+    surface_length: surface.value(),
+    gap_length: gaps.value(),
+    climb,
+    descent,
     steepest: steepest_slope(parts, hair),
+  }
+}
+
+// Visits each part in order, with its length on the map as measured along its segment. Rounded
+// vertices zigzag about the segment, so the parts' own lengths would add up to too much.
+fn measure_each(parts: [Part], visit: fn(Part, F64)) {
+  for straight in parts.chunks_by(part => part.segment()) {
+    heading = heading_of(straight[0].start(), straight[straight.size - 1].end())
+    for part in straight {
+      (start, end) = (part.start(), part.end())
+      visit(part, (end.x - start.x) * heading.x + (end.y - start.y) * heading.y)
+    }
   }
 }
 
@@ -45,34 +63,6 @@ fn heading_of(from: Point, to: Point) -> Point {
   if from == to { return point(0.0, 0.0) }
   length = from.distance_to(to)
   point((to.x - from.x) / length, (to.y - from.y) / length)
-}
-
-// How far a part goes on the map in its segment's heading. Rounded vertices zigzag about the
-// segment, so the parts' own lengths would add up to too much.
-fn progress_of(part: Part, heading: Point) -> F64 {
-  (start, end) = (part.start(), part.end())
-  (end.x - start.x) * heading.x + (end.y - start.y) * heading.y
-}
-
-// The totals so far. The lengths are added exactly, which keeps them within a hair on a long path.
-data Tally {
-  plan_length: ExactSum = ExactSum(),
-  surface_length: ExactSum = ExactSum(),
-  gap_length: ExactSum = ExactSum(),
-  climb: F64 = 0.0,
-  descent: F64 = 0.0,
-}
-
-fn Tally.add(edit self, part: Part, progress: F64) {
-  match part {
-    :gap(_) => @gap_length.add(progress)
-    :piece(piece) => {
-      rise = piece.rise()
-      if rise > 0.0 { @climb += rise } else { @descent -= rise }
-      @plan_length.add(progress)
-      @surface_length.add(progress.hypot(rise))
-    }
-  }
 }
 
 // A line that just misses a corner has a sliver on a triangle that it was never meant to cross.
