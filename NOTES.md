@@ -39,7 +39,7 @@ None.
 - Within a run, two steep windows touch if the second starts past the first's end by no more than 1e-12 of that end's distance.
 - If a sustained stretch ends partway along a piece, that piece is only as long as the part that the stretch has, in deciding the stretch's steepest slope. But the stretch has all of a piece that's too short to show in the distances.
 - A run is too short to judge if its end's distance less its start's, as reported, is under the window's length.
-- A limit, an allowance or a threshold has to be 0 or more, and may be infinite. If several arguments are wrong, the first one's fault is reported.
+- A limit, an allowance or a threshold may be infinite. If several arguments are wrong, the first one's fault is reported.
 
 ### Stations
 - If several pieces reach a station's distance, as on the two sides of a crack too thin to show in the distances, it's at the first place on them. But a path that ends on ground has its last station at its very end.

@@ -1,8 +1,9 @@
 # drape
 
-A Stet package that lays flat paths and polygons onto a triangulated height surface. It adds a vertex at every crease, and reports climb, slope, and true length and area. Where there's no ground it reports a gap, which has no heights.
+A trail or a boundary that's drawn on a flat map cuts through hills if only its corners are given heights. This Stet package lays such paths and polygons onto a surface of triangles, and adds a vertex at every crease. It then tells you their true length or area, how much they climb, and where they're too steep. Where there's no ground it reports a gap, and never invents a height.
 
-Add it to a program with `stet add PATH/TO/drape local/drape`.
+## Draping a trail and a plot
+Add the package to your program with `stet add PATH/TO/drape local/drape`. Then make a `Surface` from your triangles, drape a shape on it, and ask the result for what you need. The comments here show what's printed.
 
 ```stet
 import local/drape { Polygon, Surface, point, point3 }
@@ -32,31 +33,30 @@ fn main() {
 }
 ```
 
-demo/main.stet is a longer example.
+A draped path is made of *parts*. Each is either a *piece*, which lies in one triangle, or a *gap*, which has no ground under it. A draped polygon is likewise made of *patches* and gaps. demo/main.stet is a longer example.
 
-| Call | What it returns |
+All three axes have the same unit, so project longitudes and latitudes first. A slope is rise over run, so 0.1 is a 10% grade. Coordinates have to be within ±1e100, which keeps areas from overflowing.
+
+## The calls
+| Call | What it does |
 |-|-|
-| `Surface(vertices, triangles)` | The ground. It may have holes and islands, and triangles may turn either way. It fails if triangles overlap, have no area from above, or give one position two heights. |
-| `surface.height_at(point)` | The height, or none. |
-| `surface.drape_path(points)` | A path whose `parts` are pieces and gaps, in the order of travel. You can read them, but can't change them or make a path from them. A piece has its triangle's number, two 3D ends and a slope. |
-| `path.pieces()`, `path.gaps()` | Just one kind of part. |
-| `path.totals()` | Plan length, surface length, gap length, climb, descent and the steepest slope. |
-| `path.profile()` | Heights by distance, as one line for each unbroken run of ground. |
-| `path.steeper_than(limit)` | The stretches that rise or fall more steeply than the limit, and are over a hair long, each with its own totals. |
-| `path.steepest_window(length)` | The two distances and the grade of the steepest window of that length, up or down, or none if no window fits. The first wins a tie. |
-| `path.sustained_steeper_than(limit, window, allowance)` | The `stretches` that steep windows make up, each with its two distances, its two 3D ends, its totals and its steepest window. With them come the runs of ground that are `too_short` to judge. The allowance is 0 if you leave it out. |
-| `path.climb_without_bumps(threshold)` | Climb and descent, counting just the summits and hollows that stand out by more than the threshold on both sides. |
-| `path.station_at(distance)` | The station there: its distance, its position on the map, and its height, which is none in a gap. |
-| `path.stations_every(spacing)` | A row for the station at 0, at each multiple of the spacing and at the end. Each has the grade from the row before, unless it's the first or there's a gap between them. |
-| `surface.drape_polygon(polygon)` | A field of 3D `patches`, each in one triangle, and flat `gaps`. The polygon may be concave and have holes, and so may they. It fails if rings cross or run along each other. |
-| `field.areas()` | Plan area, surface area and gap area. |
-| `field.steeper_than(limit)` | The patches whose triangles are steeper than the limit. |
+| `Surface(vertices, triangles)` | It makes the ground, which may have holes and islands. Triangles may turn either way. It fails if they overlap, have no area from above, or give one position two heights. |
+| `surface.height_at(point)` | It gives the height, or none where there's no ground. |
+| `surface.drape_path(points)` | It gives a path whose `parts` are in the order of travel. You can read them, but can't change them or make a path from them. A piece has its triangle's number, two 3D ends and a slope. It fails if the path has no length. |
+| `path.pieces()`, `path.gaps()` | Each gives just one kind of part. |
+| `path.totals()` | It gives the plan length, surface length, gap length, climb, descent and steepest slope. |
+| `path.profile()` | It gives heights by distance, as one line for each unbroken run of ground. |
+| `path.steeper_than(limit)` | It gives the stretches that rise or fall more steeply than the limit, each with its own totals. It leaves out [slivers](#slivers-and-the-hair). |
+| `path.steepest_window(length)` | It gives the two distances and the grade of the steepest window of that length, up or down, or none if no window fits. The first wins a tie. |
+| `path.sustained_steeper_than(limit, window, allowance)` | It gives the `stretches` that steep windows make up, each with its two distances, its two 3D ends, its totals and its steepest window. With them come the runs of ground that are `too_short` to judge. The allowance is 0 if you leave it out. |
+| `path.climb_without_bumps(threshold)` | It gives the climb and descent, counting just the summits and hollows that stand out by more than the threshold on both sides. |
+| `path.station_at(distance)` | It gives the station there, with its distance, its position on the map and its height, which is none in a gap. |
+| `path.stations_every(spacing)` | It gives a row for the station at 0, at each multiple of the spacing and at the end. Each has the grade from the row before, unless it's the first or there's a gap between them. |
+| `surface.drape_polygon(polygon)` | It gives a field of 3D `patches`, each in one triangle, and flat `gaps`. The polygon may be concave and have holes, and so may they. It fails if rings cross or run along each other. |
+| `field.areas()` | It gives the plan area, surface area and gap area. |
+| `field.steeper_than(limit)` | It gives the patches whose triangles are steeper than the limit. |
 
-All three axes have the same unit, so project longitudes and latitudes first. A slope is rise over run: 0.1 is a 10% grade. Coordinates have to be within ±1e100, which keeps areas from overflowing.
-
-**A path's hair is 1e-12 times the largest of its length and its last point's x and y,** ignoring sign. That's about 4 microns at survey coordinates. The end's distance, and the totals' plan length plus gap length, are within a hair of the true length, even with a million points.
-
-A trail that just misses a corner, as one that's typed in decimals often does, has a sliver on the triangle beside it. So `path.steeper_than` leaves out a stretch that's a hair long or less over the ground. And in any totals, a piece that short is never the steepest slope, unless all of their pieces are that short. A wall is still steep however thin it is, since it's long over the ground.
+NOTES.md has the finer rules, such as which triangle gets a shared edge.
 
 ## Grade over a distance, and climb without the bumps
 On a noisy survey, single pieces are often steep, and every bump adds to the climb. For a standard such as "no more than 10% over any 10 m", judge windows instead. A window is any part of the path of one length on the flat map, within one unbroken run of ground. Its grade is its end's height less its start's, over that length.
@@ -91,9 +91,7 @@ fn main() {
 }
 ```
 
-A window is steep if it rises or falls by more than the limit times its length, plus the allowance. Steep windows that overlap or touch make one stretch. A bad number fails with `BadWindow`, `BadLimit`, `BadAllowance` or `BadThreshold`.
-
-**Decimal heights can put a ramp that was built to the limit just over it.** As F64s, 100.1 and 100.7 are slightly more than 0.6 apart, so 12 m between them is over 5%. A small allowance, such as 0.001, cures that.
+A window is steep if it rises or falls by more than the limit times its length, plus the allowance. Steep windows that overlap or touch make one stretch. A window's length has to be finite and over 0, and the other numbers can't be negative or NaN. A bad one fails with `BadWindow`, `BadLimit`, `BadAllowance` or `BadThreshold`.
 
 ## Stations for staking out
 A station is a place on the path, at a distance that's measured on the flat map. The spacing runs on around corners and across gaps. To stake out one stretch, ask the whole path for the stations from the stretch's `start_distance` to its `end_distance`.
@@ -135,12 +133,12 @@ distance       x       y  height   grade
 steepest from (20, 5)
 ```
 
-**A station in a gap has no height, and no grade is measured across a gap,** even one that falls between two rows which both have heights. A gap's two ends count as ground, where a piece meets them.
+**A station in a gap has its row but no height, and no grade is measured across a gap,** even one that falls between two rows which both have heights. A gap's two ends count as ground, where a piece meets them.
 
-A multiple that's short of the end by a hair or less is left out, so that the end is listed once. The row at 0 always stays. The end is at the last part's `end_distance`. A distance that's past it by a hair or less gives the end's station, as the table's last row has it, so you can pass the totals' plan length plus gap length. One that's further, negative or NaN fails with `BadDistance`. A spacing that isn't finite and over 0, or would make over ten million rows, fails with `BadSpacing`. Each holds the number that was refused.
+The path's end is at its last part's `end_distance`. A distance that's negative, NaN or over a hair past the end fails with `BadDistance`. A *hair* is a tiny allowance for rounding, which the next section defines. A spacing that isn't finite and over 0, or would make over ten million rows, fails with `BadSpacing`. Each failure holds the number that was refused.
 
-## Exactness
-There's no tolerance to set, and the hair never moves a piece or a patch. Which triangle a stretch is on is decided exactly, for the F64s that you pass, and each coordinate and slope that comes out is the nearest F64 to the true one. So:
+## Rounding and its limits
+There's no tolerance to set. Which triangle a piece or a patch is on is decided exactly, for the F64s that you pass, and each coordinate and slope that comes out is the nearest F64 to the true one. So:
 - A rounded vertex may be just off its edge, so where the ground ends, `height_at` may find none under it.
 - A line that just misses a corner has a tiny piece there, whose ends may round to the same point. Use a piece's `slope`, and don't divide its rise by its length. Likewise, a sliver of a patch or a gap may round to no area, and `drape_polygon` may refuse such a gap if you pass it back. A large gap with a very thin tail may also be refused.
 - Areas are those of the rounded vertices, to nine digits however thin the shape is, and are never negative.
@@ -150,29 +148,83 @@ Windows and sustained stretches are worked out from those rounded pieces, so the
 
 Stations also come from the rounded pieces, and may be off in their last digits. A row's grade is never outside the slopes of the pieces that it spans, however close the two rows are.
 
-## What's proved, and what's tested
-The proofs are about calls that return. None of them covers the geometry: the exact arithmetic, which side of a line a point is on, the order of crossings, the search for nearby triangles, or how a height, a slope or a distance is worked out.
+### Slivers and the hair
+**A path's hair is 1e-12 times the largest of its length and its last point's x and y,** ignoring sign. That's about 4 microns at survey coordinates. It never moves a piece or a patch, and only matters in these ways:
+- The end's distance, and the totals' plan length plus gap length, are within a hair of the true length, even with a million points.
+- A distance that's past the end by a hair or less gives the end's station, as the table's last row has it. So you can pass the totals' plan length plus gap length to `station_at`.
+- A table leaves out a multiple that's short of the end by a hair or less, so that the end is listed once. The row at 0 always stays.
+- A trail that just misses a corner, as one that's typed in decimals often does, has a sliver on the triangle beside it. So `path.steeper_than` leaves out a stretch that's a hair long or less over the ground. A wall is still steep however thin it is, since it's long over the ground.
+- In any totals, a piece that short is never the steepest slope, unless all of their pieces are that short.
 
-Two more things are only tested, and the proofs below take them as given:
-- **A path's distances.** Every path's are proved to start at 0 and run on from part to part, but the proofs about stations also assume that they never go back. The path's end means its last part's `end_distance`, which isn't proved to be its true length.
-- **Where each unbroken run of ground starts and ends.** Windows, `too_short`, `profile` and the climb without bumps all depend on that.
+### Decimals that F64s don't hold
+An F64 can't hold most decimals, such as 0.1, so the package gets numbers that are slightly off from those that you typed. That shows wherever you meant something to be exactly on an edge or exactly at a limit.
+- **A path along the ground's rim may be all gap.** On the triangle (0, 0) (100, 0) (100, 30), the path (0, 0) (33, 9.9) (100, 30) is just off the ground all the way.
+- **A corner on another triangle's edge may leave a crack or be refused.** On the edge from (0, 0) to (10, 3), a corner at (3, 0.9) leaves a crack, and one at (1, 0.3) is an overlap.
+- **A midway corner at the midway height may do the same.** Halfway between the heights 100.1 and 100.3, a corner at 100.2 fails with `two_heights`. So tiles of two resolutions that were saved as text will seldom join.
+- **A plot's steep patches may have no area.** A plot whose side just misses the toe of a bank gets slivers of the bank, and `field.steeper_than` reports them.
+- **A ramp that was built to the limit may be just over it.** As F64s, 100.1 and 100.7 are slightly more than 0.6 apart, so 12 m between them is over 5%. For sustained stretches, a small allowance such as 0.001 cures that.
+- **A bump that's exactly at the threshold may count or not.** At a threshold of 0.3, the heights 100.1, 100.4, 100.1 give a climb of 0.3, but 100.2, 100.5, 100.2 give none.
+- **On an even ramp, the steepest window may not be the first.** Ground that rises from 100 by 0.6 every 20 m, up to 103, has its steepest 10 m from the 20 m point.
+- **A run that's exactly one window long may be listed as too short.** Ground from x = 6.4 to x = 16.4 is 9.999999999999998 long, so no window of 10 fits in it.
 
-| Call | Proved | Only tested |
-|-|-|-|
-| `Surface` | If it's accepted, it has just your triangles, by your numbers, and corners at one position have one height. | Refusing overlaps, and a wrong height in the middle of an edge. Accepting a sound surface. |
-| `height_at` | A height is that of a triangle which was found to cover the position. | That ground is never missed. |
-| `drape_path`, from above | The parts run from the first point to the last, through all the others in order, with no break. Each names its segment, and starts at the distance where the one before it ended. Pieces that meet share a vertex. A path is refused just if a point is out of range or it has no two different points. | That the vertices between your points are on the line and in order, and so that nothing is doubled. |
-| `drape_path`, on the ground | The ground that was found under a segment is covered once, even on a shared edge, and no gap is on it. A piece is within the triangle that it names, and has that triangle's slope and heights, though it may take its first height from the piece before. | Finding the triangles under a segment, and where it enters and leaves each. Which one gets a shared edge. |
-| `drape_polygon` | Patches are in the order of their triangles. Each has its triangle's slope, and every vertex has that triangle's height for its position before rounding. | That patches stay inside their triangles, and with the gaps make up the polygon. That gaps have no ground. Which polygons are refused. |
-| `steeper_than` | A path's stretches are just the whole runs of pieces whose slopes are over the limit, less those whose totals make them a hair long or less. They're in order, and no two overlap. A polygon's steep patches are just those whose slope is over the limit. A limit is refused just if it's negative or NaN. | A stretch's distances and totals, and so the length that it's judged by. |
-| `steepest_window` | A length is refused just if it isn't finite and over 0. | The window that it gives, ties, and when it gives none. |
-| `sustained_steeper_than` | It fails just if one of its numbers is bad. Of the runs of ground that were found, `too_short` has just those shorter than the window. A path with no piece over the limit has no stretch. | That steep ground is reported at all: that stretches hold every steep window and nothing else, and never cross a gap. How the allowance is applied. A stretch's ends, totals and steepest window. Which failure is given. |
-| `climb_without_bumps` | A threshold is refused just if it's negative or NaN. The climb and descent are capped at those of `totals`, and equal them at a threshold of 0. | Which summits and hollows count. That climb less descent stays the same, up to rounding, and that a larger threshold never gives more climb. |
-| `station_at` | A distance is refused just if it's negative, over a hair past the end, or NaN. The station has that distance, or the end's if that's less. It has a height just if a piece reaches its distance. | The station's position and height, and so that it's on your path. |
-| `stations_every` | A spacing is refused just if it isn't finite and over 0, or would make over ten million rows. There's a row at 0, at each multiple that's over a hair short of the end, and at the end, and there are no others. Each row's station is exactly that of `station_at`. The first row has no grade, and no grade crosses a gap. | That no station is repeated, which needs the end's distance to be within a hair of the true length. The grades' values, and that a row with no gap since the row before has one. That a crack too thin to show in the distances stops a grade when a row is right on it. |
-| `totals` | The steepest slope is the greatest of the pieces whose `surface_length` is over a hair, or of all the pieces if there are no such. | The lengths, climb and descent, and a piece's `surface_length`. |
-| `profile`, `areas` | Nothing. | All of it. |
+## What's proved, and what's only tested
+The proofs are about calls that return. They cover the logic, and take these three things as given, which are only tested:
+- **The geometry is right.** That means the exact arithmetic, which side of a line a point is on, the order of crossings, the search for nearby triangles, and how a height, a slope or a distance is worked out.
+- **A path's distances never go back, and end at its true length.** The proofs about stations assume that they never go back, and take the last part's `end_distance` as the end.
+- **Each unbroken run of ground starts and ends in the right place.** Windows, `too_short`, `profile` and the climb without bumps all depend on that.
 
+### The surface
+It's proved that:
+- A surface that's accepted has just your triangles, by your numbers, and its corners at one position have one height.
+- A height from `height_at` is that of a triangle which was found to cover the position.
+
+It's only tested that a sound surface is accepted, that an overlap or a wrong height in the middle of an edge is refused, and that `height_at` never misses ground.
+
+### Paths
+It's proved that:
+- A path is refused just if a point is out of range or it has no two different points.
+- Its parts run from your first point to your last, through all the others in order, with no break. Each names its segment.
+- Its distances start at 0, and each part starts at the distance where the one before it ended. Pieces that meet share a vertex.
+- The ground that was found under a segment is covered once, even on a shared edge, and no gap is on it.
+- A piece is within the triangle that it names, and has that triangle's slope and heights, though it may take its first height from the piece before.
+
+Finding the triangles under a segment, and where it enters and leaves each, is only tested. So is which one gets a shared edge. It's also only tested that the vertices between your points are on the line and in order, and so that nothing is doubled.
+
+### Totals, steep stretches and climb
+It's proved that:
+- The totals' steepest slope is the greatest of the pieces whose `surface_length` is over a hair, or of all the pieces if none is that long.
+- A path's steep stretches are just the whole runs of pieces whose slopes are over the limit, less those whose totals make them a hair long or less. They're in order, and no two overlap.
+- The climb and descent without the bumps are capped at those of `totals`, and equal them at a threshold of 0.
+- A limit or a threshold is refused just if it's negative or NaN.
+
+The profile, and all lengths, climbs and descents, are only tested. That includes a stretch's distances and totals, and the length that a piece or a stretch is judged by. It's also only tested which summits and hollows count, that climb less descent stays the same up to rounding, and that a larger threshold never gives more climb.
+
+### Windows and sustained stretches
+It's proved that:
+- A call fails just if a window's length isn't finite and over 0, or a limit or an allowance is negative or NaN.
+- Of the runs of ground that were found, `too_short` has just those that are shorter than the window.
+- A path with no piece over the limit has no sustained stretch.
+
+It's only tested that steep ground is reported at all: that the stretches hold every steep window and nothing else, and never cross a gap. So are the allowance, a stretch's ends, totals and steepest window, and which failure is given. All that `steepest_window` returns is only tested too, including ties and when it gives none.
+
+### Stations
+It's proved that:
+- A distance is refused just if it's negative, over a hair past the end, or NaN. The station has that distance, or the end's if that's less.
+- A station has a height just if a piece reaches its distance.
+- A spacing is refused just if it isn't finite and over 0, or would make over ten million rows.
+- A table has a row at 0, at each multiple that's over a hair short of the end, and at the end, and has no others.
+- Each row's station is exactly that of `station_at`. The first row has no grade, and no grade crosses a gap.
+
+A station's position and height are only tested, and so it's only tested that it's on your path. That no station is repeated is only tested too, since it needs the end's distance to be within a hair of the true length. So are the grades' values, that a row with no gap since the row before has a grade, and that a crack too thin to show in the distances stops a grade when a row is right on it.
+
+### Polygons
+It's proved that:
+- Patches are in the order of their triangles. Each has its triangle's slope, and every vertex has that triangle's height for its position before rounding.
+- The steep patches are just those whose slope is over the limit. A limit is refused just if it's negative or NaN.
+
+It's only tested that patches stay inside their triangles, that they and the gaps make up the polygon, and that gaps have no ground. The areas, and which polygons are refused, are only tested too.
+
+### How it's tested
 Besides examples, the tests compare the package with independent models, on random terrain with holes:
 - Paths' vertices and single heights match whole-number fractions to the last bit, and each piece has to be on the triangle that NOTES.md gives it.
 - Patches and gaps match plain geometry, to a tolerance, by their areas, slopes and heights, and by what covers sample points.
@@ -186,10 +238,10 @@ Besides examples, the tests compare the package with independent models, on rand
 
 These use coordinates on or near a small lattice, some at very large and small scales. Slopes aside, coordinates of wildly mixed sizes only get looser checks, such as that the parts add up, and so do large surfaces.
 
-Checked at run time are the indexes and whole-number arithmetic that aren't proved safe, that the walk's input is in order and in range, and that each outline closes and each hole has an outline.
+Some things are checked at run time: the indexes and whole-number arithmetic that aren't proved safe, that the walk's input is in order and in range, and that each outline closes and each hole has an outline.
 
 ## Speed
-bench/main.stet measured these on one core, with 2 million triangles, in about 600 MB:
+bench/main.stet measured these times on one core, with 2 million triangles, in about 600 MB:
 
 | Job | Time |
 |-|-|
@@ -199,7 +251,7 @@ bench/main.stet measured these on one core, with 2 million triangles, in about 6
 
 On a path of a million pieces, the steepest window, the sustained stretches and the climb without the bumps each take about half a second or less, whatever the window or the threshold. A table of a million rows takes about 0.2 s, and a million single stations in no order about 1.2 s. The largest table takes about 1 s and 600 MB. test/trail.sh times them all.
 
-test/growth.sh checks that the time grows about in step with the size, for long corridors and for many holes or islands. A square plot over 180,000 triangles of islands takes about 1 s, or 2 s if roads divide the gap between them, and test/roads.sh checks that for several networks of roads. These are known to take quadratic time:
+test/growth.sh checks that the time grows about in step with the size, for long corridors and for many holes or islands. A square plot over 180,000 triangles of islands takes about 1 s, or 2 s if roads divide the gap between them, and test/roads.sh checks that for several networks of roads. These cases are known to take quadratic time:
 - Thousands of long, thin triangles or edges that lie side by side at a slant to the axes. A path of 10,000 points over 20,000 such triangles took 8 s.
 - Thousands of rings that touch at one point. 4,000 holes around a hub took 9 s.
 - Asking again and again for the station at a distance that thousands of gaps in a row share, because each is too short to show in the distances. A table isn't slowed by them.
